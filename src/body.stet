@@ -1,0 +1,200 @@
+// Where the porter is, and how large. Nothing else can move or resize him, so the rules about size
+// and walls are all kept here.
+import ./geometry { Rect }
+import ./hotel { Distance }
+
+pub const usual_height = 1800
+
+// Three whole trips down the corridor leave him just above this.
+pub const min_height = 25
+
+// The hatches keep him well below this.
+const max_height = 10_000
+
+pub type Height = Int where min_height <= it <= max_height
+
+// It reaches well past the hotel's outer walls.
+pub type Coordinate = Int where -100_000 <= it <= 100_000
+
+// No wall is this thin, so one step can't cross one.
+pub const max_step = 64
+pub type Step = Int where -max_step <= it <= max_step
+
+pub type Posture = upright | squeezing
+
+// His height at one distance from the vanishing point. Each height in the corridor is worked out
+// afresh from this, so rounding can't build up as he walks.
+pub data Gauge { height: Height, distance: Distance }
+
+pub fn Gauge.height_at(self, x: Int) -> Int { @height * hotel.distance_at(x) / @distance }
+
+// (x, y) is the point between his feet. `height` is how tall he is when he's upright.
+pub type Body {
+  pub readonly x: Coordinate,
+  pub readonly y: Coordinate,
+  pub readonly height: Height,
+  pub readonly posture: Posture,
+  pub readonly gauge: Gauge,
+}
+  // He's never inside a wall.
+  claim hotel.has_room_for(outline_of(@x, @y, @height, @posture))
+  claim @height == @gauge.height_at(@x)
+
+// He's two fifths as wide as he's tall, and can squeeze down to three fifths of his height.
+fn outline_of(x: Coordinate, y: Coordinate, height: Height, posture: Posture) -> Rect {
+  headroom = match posture {
+    :upright => height
+    :squeezing => height * 3 / 5
+  }
+
+  Rect(x - height / 5, x + height / 5, y, y + headroom)
+}
+
+spec fn can_fit(x: Int, y: Int, height: Int) -> Bool {
+  -100_000 <= x <= 100_000
+    and -100_000 <= y <= 100_000
+    and min_height <= height <= max_height
+    and hotel.has_room_for(outline_of(x, y, height, :squeezing))
+}
+
+// Stands him up if there's room, and otherwise has him squeeze. Returns none if neither fits.
+fn fitted(x: Int, y: Int, gauge: Gauge) -> Body? {
+  claim (result is not none) == can_fit(x, y, gauge.height_at(x))
+  claim if result is some(body) { body.x == x and body.y == y and body.gauge == gauge }
+
+  (feet_x, feet_y) = (try Coordinate.of(x), try Coordinate.of(y))
+  height = try Height.of(gauge.height_at(x))
+  if not hotel.has_room_for(outline_of(feet_x, feet_y, height, :squeezing)) { return none }
+
+  can_stand = hotel.has_room_for(outline_of(feet_x, feet_y, height, :upright))
+  posture: Posture = if can_stand { :upright } else { :squeezing }
+  Body { x: feet_x, y: feet_y, height, posture, gauge }
+}
+
+pub fn Body.at(x: Int, y: Int, height: Height) -> Body? {
+  claim (result is not none) == can_fit(x, y, height)
+  claim if result is some(body) { body.x == x and body.y == y and body.height == height }
+
+  fitted(x, y, Gauge { height, distance: hotel.distance_at(x) })
+}
+
+pub fn Body.outline(self) -> Rect { outline_of(@x, @y, @height, @posture) }
+
+pub fn Body.is_in_corridor(self) -> Bool { hotel.is_corridor_level(@y) }
+
+// Weight goes with the cube of height, and is 72 kg at his usual height.
+pub fn Body.milligrams(self) -> Int { @height * @height * @height / 81 }
+
+// What moving sideways may do to his size: the corridor keeps him in proportion to itself, and a
+// service passage keeps him as he is.
+pub spec fn follows_perspective(before: Body, after: Body) -> Bool {
+  if before.is_in_corridor() { after.gauge == before.gauge } else { after.height == before.height }
+}
+
+spec fn height_after(body: Body, dx: Step) -> Int {
+  if body.is_in_corridor() { body.gauge.height_at(body.x + dx) } else { body.height }
+}
+
+// Steps sideways if he'd fit there at the size that he'd have there, and returns whether he did.
+pub fn Body.step(edit self, dx: Step) -> Bool {
+  claim result == can_fit(old @x + dx, old @y, height_after(old self, dx))
+  claim if result { @x == old @x + dx and @y == old @y } else { self == old self }
+  claim follows_perspective(old self, self)
+
+  moved = if @is_in_corridor() {
+    fitted(@x + dx, @y, @gauge)
+  } else {
+    Body.at(@x + dx, @y, @height)
+  }
+
+  self = moved else return false
+  true
+}
+
+// Moves up or down if he'd fit there, and returns whether he did.
+pub fn Body.rise(edit self, dy: Step) -> Bool {
+  claim result == can_fit(old @x, old @y + dy, old @height)
+  claim if result { @x == old @x and @y == old @y + dy } else { self == old self }
+  claim @gauge == old @gauge and @height == old @height
+
+  self = fitted(@x, @y + dy, @gauge) else return false
+  true
+}
+
+// Moves sideways until he has gone `dx` or is up against something. Returns whether he went it all.
+pub fn Body.move_across(edit self, dx: Int) -> Bool {
+  claim @y == old @y and follows_perspective(old self, self)
+  claim result == (@x == old @x + dx)
+  claim result or not can_fit(@x + dx.sign(), @y, height_after(self, dx.sign()))
+
+  var left = dx
+  while left != 0 {
+    invariant @y == old @y and follows_perspective(old self, self)
+    invariant @x + left == old @x + dx and (left == 0 or left.sign() == dx.sign())
+
+    stride = left.clamp(-max_step, max_step)
+    if @step(stride) {
+      left -= stride
+    } else if @step(left.sign()) {
+      left -= left.sign()
+    } else {
+      return false
+    }
+  }
+
+  true
+}
+
+// The same, upward. A negative `dy` moves him down.
+pub fn Body.move_up(edit self, dy: Int) -> Bool {
+  claim @x == old @x and @gauge == old @gauge and @height == old @height
+  claim result == (@y == old @y + dy)
+  claim result or not can_fit(@x, @y + dy.sign(), @height)
+
+  var left = dy
+  while left != 0 {
+    invariant @x == old @x and @gauge == old @gauge and @height == old @height
+    invariant @y + left == old @y + dy and (left == 0 or left.sign() == dy.sign())
+
+    stride = left.clamp(-max_step, max_step)
+    if @rise(stride) {
+      left -= stride
+    } else if @rise(left.sign()) {
+      left -= left.sign()
+    } else {
+      return false
+    }
+  }
+
+  true
+}
+
+pub proof fn no_part_of_him_is_in_a_wall(body: Body, x: Int, y: Int) {
+  require body.outline().has(x, y)
+
+  claim not hotel.is_solid(x, y)
+
+  hotel.room_has_nothing_solid(body.outline(), x, y)
+}
+
+// His gauge stays the same for as long as he's in the corridor, so these compare any two moments of
+// one visit to it.
+pub proof fn returning_restores_his_size(before: Body, after: Body) {
+  require after.gauge == before.gauge, after.x == before.x
+
+  claim after.height == before.height and after.milligrams() == before.milligrams()
+}
+
+pub proof fn deeper_is_never_larger(near: Body, far: Body) {
+  require near.gauge == far.gauge, near.x <= far.x
+
+  claim far.height <= near.height
+}
+
+// Growth can stop him, but it can't trap him.
+pub fn can_take_a_step_back(start: Body, dx: Step) -> Bool {
+  claim result
+
+  var body = copy start
+  not body.step(dx) or (body.step(-dx) and body.x == start.x and body.height == start.height)
+}

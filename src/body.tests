@@ -1,0 +1,65 @@
+type Stretch = Int where -5000 <= it <= 5000
+
+fn body_at(x: Int, y: Int, height: Height) -> Body {
+  Body.at(x, y, height) else panic("he doesn't fit there")
+}
+
+test "the whole corridor makes him a quarter as tall, and a 64th as heavy" {
+  var body = body_at(-1000, 600, usual_height)
+  expect body.milligrams() == 72_000_000
+  expect body.move_across(13_000) and body.height == 900
+  expect body.move_across(7000) and body.height == 450 and body.milligrams() == 1_125_000
+}
+
+test "any wandering in the corridor is undone by walking back" (stretches: List<Stretch>) {
+  start = body_at(9001, 0, 777)
+  var body = copy start
+  for stretch in stretches { _ = body.move_across(stretch) }
+  expect body.move_across(start.x - body.x) and body == start
+}
+
+test "both service passages keep his size" {
+  var body = body_at(18_000, each(hotel.cellar_floor, hotel.duct_floor), 451)
+  expect body.move_across(-18_000) and body.height == 451
+}
+
+test "going out by the cellar and back by the corridor doubles him" {
+  var body = body_at(-1300, 0, usual_height)
+  expect body.move_up(hotel.cellar_floor) and body.move_across(13_300)
+  expect body.move_up(600 - hotel.cellar_floor) and body.move_across(-13_300)
+  expect body.height == 3600
+}
+
+test "the mouse hole admits him upright, squeezing or not at all" {
+  expect body_at(20_300, 0, 300).posture == :upright
+  expect body_at(20_300, 0, each(301, 501)).posture == :squeezing
+
+  var body = body_at(19_500, 0, 502)
+  expect not body.move_across(2000) and body.outline().right == 20_100
+}
+
+test "a hatch admits him by his width" {
+  var slim = body_at(19_000, 0, 1504), stout = body_at(19_000, 0, 1505)
+  expect slim.move_up(-1000)
+  expect not stout.move_up(-1000) and stout.y == 0
+}
+
+test "growing under the trolley stops him, and he can back out" {
+  var body = body_at(6500, 0, 560)
+  expect not body.move_across(-3000)
+  expect hotel.trolley.left < body.x < hotel.trolley.right
+  expect body.outline().top == hotel.trolley.bottom
+  expect body.move_across(6500 - body.x) and body.height == 560
+}
+
+test "he stops where he'd shrink to nothing, and still gets his size back" {
+  var body = body_at(0, 0, 28)
+  expect not body.move_across(18_000) and body.height == min_height
+  expect body.move_across(-body.x) and body.height == 28
+}
+
+test "no wall is thin enough to step across" {
+  for wall in hotel.masonry + [hotel.trolley, hotel.barrels] {
+    expect wall.right - wall.left > max_step and wall.top - wall.bottom > max_step
+  }
+}
