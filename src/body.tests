@@ -38,8 +38,10 @@ test "the mouse hole admits him upright, squeezing or not at all" {
   expect not body.move_across(2000) and body.outline().right == 20_100
 }
 
+// So he's at most 4,616 mm tall when he gets back to the lobby.
 test "a hatch admits him by his width" {
-  var slim = body_at(19_000, 0, 1504), stout = body_at(19_000, 0, 1505)
+  (x, tallest) = each((12_000, 2304), (19_000, 1154))
+  var slim = body_at(x, 0, tallest), stout = body_at(x, 0, tallest + 1)
   expect slim.move_up(-1000)
   expect not stout.move_up(-1000) and stout.y == 0
 }

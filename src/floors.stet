@@ -28,9 +28,9 @@ pub const layout: [Floor; count] = [
   Floor { material: :shelf, left: 9600, right: 11_200, y: 2100 },
   Floor { material: :boards, left: hotel.gap_left, right: hotel.gap_right, y: hotel.cellar_floor },
   Floor { material: :trapdoor, left: -2400, right: -200, y: 0 },
-  Floor { material: :trapdoor, left: 11_450, right: 12_550, y: 0 },
-  Floor { material: :trapdoor, left: 18_700, right: 19_300, y: 0 },
-  Floor { material: :trapdoor, left: 18_700, right: 19_300, y: hotel.duct_floor },
+  Floor { material: :trapdoor, left: 11_540, right: 12_460, y: 0 },
+  Floor { material: :trapdoor, left: 18_770, right: 19_230, y: 0 },
+  Floor { material: :trapdoor, left: 18_770, right: 19_230, y: hotel.duct_floor },
 ]
 
 // Four seconds.

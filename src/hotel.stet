@@ -58,15 +58,15 @@ pub const masonry: List<Rect> = [
   Rect(gap_right, east_wall, vault_floor, cellar_floor),
   // The main floor, with three hatches that get narrower toward the far end.
   Rect(gap_right, -2400, cellar_ceiling, 0),
-  Rect(-200, 11_450, cellar_ceiling, 0),
-  Rect(12_550, 18_700, cellar_ceiling, 0),
-  Rect(19_300, east_wall, cellar_floor, 0),
+  Rect(-200, 11_540, cellar_ceiling, 0),
+  Rect(12_460, 18_770, cellar_ceiling, 0),
+  Rect(19_230, east_wall, cellar_floor, 0),
   // The lobby's ceiling, on each side of the chute from the duct.
   Rect(west_wall, -1600, lobby_ceiling, roof),
   Rect(-600, 0, lobby_ceiling, duct_floor),
   // The far landing's ceiling, on each side of the shaft to the duct.
-  Rect(far_end, 18_700, 1500, duct_floor),
-  Rect(19_300, east_wall, 1500, roof),
+  Rect(far_end, 18_770, 1500, duct_floor),
+  Rect(19_230, east_wall, 1500, roof),
   // The partition with the mouse hole.
   Rect(20_100, 20_600, 300, 1500),
 ]

@@ -1,0 +1,157 @@
+// How the porter moves. Speeds are in millimeters a tick, and there are 30 ticks in a second.
+import ./body { Body, Height, follows_perspective }
+import ./floors { Floors, Material, is_overloaded }
+
+const gravity = 22
+
+// A fall longer than this knocks him out, unless he's tiny.
+const safe_drop = 3000
+const tiny_height = 600
+const knockout_ticks = 90
+
+// A jump still counts if it's asked for this long before he lands, or after he runs off an edge.
+const jump_grace_ticks = 4
+
+// A terminal doesn't say when a key is released, so he keeps running until he's told otherwise.
+pub type Command = left | right | up | down | jump
+
+pub table Direction | sign: Int {
+  left              | -1
+  right             | 1
+}
+
+pub type Activity = free | knocked_out(ticks_left: Int)
+
+// What the player may need to be told about.
+pub type Mishap = blocked | broke(Material) | fell_hard
+
+pub type Porter {
+  pub readonly body: Body,
+  pub readonly activity: Activity = :free,
+  pub readonly facing: Direction = :right,
+  pub readonly is_running: Bool = false,
+  pub readonly is_standing: Bool = false,
+  upward_speed: Int = 0,
+  // The highest that he has been since something last held him up.
+  fall_start: Int,
+  footing_ticks: Int = 0,
+  jump_request_ticks: Int = 0,
+}
+
+pub fn Porter.new(body: Body) -> Porter {
+  is_standing = is_supported(body, Floors.new())
+  footing_ticks = if is_standing { jump_grace_ticks } else { 0 }
+  Porter { body, is_standing, fall_start: body.y, footing_ticks }
+}
+
+fn running_speed(height: Height) -> Int { 80 + height / 15 }
+
+// The limit keeps the largest porter's own jump within a safe drop.
+fn jumping_speed(height: Height) -> Int { min(127 + height / 20, 340) }
+
+fn terminal_speed(height: Height) -> Int { 117 + height / 6 }
+
+fn is_supported(body: Body, ground: Floors) -> Bool {
+  var lowered = copy body
+  ground.drop_below(body) == 0 or not lowered.rise(-1)
+}
+
+fn is_hard_fall(height: Height, drop: Int) -> Bool { height > tiny_height and drop > safe_drop }
+
+pub fn Porter.obey(edit self, command: Command) {
+  claim @body == old @body
+  claim (@activity is :knocked_out(_)) == (old @activity is :knocked_out(_))
+
+  match command {
+    :left => @set_off(:left)
+    :right => @set_off(:right)
+    :down => @is_running = false
+    :up | :jump => @jump_request_ticks = jump_grace_ticks
+  }
+}
+
+fn Porter.set_off(edit self, direction: Direction) {
+  @facing = direction
+  @is_running = true
+}
+
+pub fn Porter.tick(edit self, edit ground: Floors) -> Mishap? {
+  claim follows_perspective(old @body, @body)
+
+  // No fall hurts a tiny porter.
+  claim if @body.height <= 600 and old @activity is not :knocked_out(_) {
+    @activity is not :knocked_out(_)
+  }
+
+  // A floor breaks only under too much weight, and he's never left standing on one that should
+  // have.
+  claim every i in 0..floors.count {
+    if (old ground).conditions[i] is :whole and ground.conditions[i] is not :whole {
+      is_overloaded(floors.layout[i], @body)
+    }
+  }
+
+  claim every i in 0..floors.count {
+    if @is_standing and is_overloaded(floors.layout[i], @body) {
+      ground.conditions[i] is not :whole
+    }
+  }
+
+  var stride = 0
+  match @activity {
+    :free => if @is_running { stride = @facing.sign * @pace() }
+    :knocked_out(ticks_left) => @activity = if ticks_left > 1 {
+      :knocked_out(ticks_left - 1)
+    } else {
+      :free
+    }
+  }
+
+  is_blocked = not @body.move_across(stride)
+  @jump_or_fall(ground)
+  @land(edit ground) else if is_blocked { :blocked } else { none }
+}
+
+fn Porter.pace(self) -> Int {
+  speed = running_speed(@body.height)
+  if @is_standing and @body.posture is :squeezing { speed * 3 / 5 } else { speed }
+}
+
+fn Porter.jump_or_fall(edit self, ground: Floors) {
+  if @jump_request_ticks > 0 and @footing_ticks > 0 and @activity is :free {
+    @upward_speed = jumping_speed(@body.height)
+    (@jump_request_ticks, @footing_ticks) = (0, 0)
+  } else {
+    @upward_speed = max(@upward_speed - gravity, -terminal_speed(@body.height))
+    @jump_request_ticks = max(@jump_request_ticks - 1, 0)
+    @footing_ticks = max(@footing_ticks - 1, 0)
+  }
+
+  dy = if ground.drop_below(@body) is some(drop) {
+    max(@upward_speed, -drop)
+  } else {
+    @upward_speed
+  }
+
+  if not @body.move_up(dy) { @upward_speed = 0 }
+  @fall_start = max(@fall_start, @body.y)
+}
+
+// Puts his weight on whatever is under his feet. A floor that gives way breaks his fall.
+fn Porter.land(edit self, edit ground: Floors) -> Mishap? {
+  @is_standing = false
+  if @upward_speed > 0 or not is_supported(@body, ground) { return none }
+
+  drop = @fall_start - @body.y
+  (@fall_start, @upward_speed) = (@body.y, 0)
+  if ground.bear(@body) is some(material) {
+    @footing_ticks = 0
+    return :broke(material)
+  }
+
+  (@is_standing, @footing_ticks) = (true, jump_grace_ticks)
+  if not is_hard_fall(@body.height, drop) { return none }
+
+  (@activity, @is_running) = (:knocked_out(knockout_ticks), false)
+  :fell_hard
+}

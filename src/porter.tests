@@ -1,0 +1,101 @@
+import ./hotel
+
+// A porter in a hotel of his own, and all that has gone wrong for him.
+type Trial { porter: Porter, ground: Floors, mishaps: List<Mishap> = [] }
+
+fn Trial.new(x: Int, y: Int, height: Height) -> Trial {
+  start = Body.at(x, y, height) else panic("he doesn't fit there")
+  Trial { porter: Porter(start), ground: Floors() }
+}
+
+fn Trial.play(edit self, commands: [Command], ticks: Int) {
+  for command in commands { @porter.obey(command) }
+  for _ in 0..ticks {
+    if @porter.tick(edit @ground) is some(mishap) { @mishaps.push_unique(mishap) }
+  }
+}
+
+// Counts the ticks at which a running jump from the lobby would reach the balcony.
+fn chances_to_clear_the_gap(height: Height) -> Int {
+  var chances = 0
+  for run_up in 0..40 {
+    var trial = Trial(-5000, 0, height)
+    trial.play([:left], run_up)
+    trial.play([:jump], 60)
+    if trial.porter.body.x < hotel.gap_left and trial.porter.body.y == 0 { chances += 1 }
+  }
+
+  chances
+}
+
+test "he runs until he's told to stop" {
+  var trial = Trial(-5000, 0, 1800)
+  trial.play([:right], 15)
+  trial.play([:down], 15)
+  expect trial.porter.body.x == -2000 and trial.porter.body.y == 0
+}
+
+test "only a large porter clears the gap, and he needn't be exact" {
+  expect chances_to_clear_the_gap(each(450, 900, 1800)) == 0
+  expect chances_to_clear_the_gap(3600) >= 12
+}
+
+test "the trolley blocks him until he jumps" {
+  var trial = Trial(0, 0, 1800)
+  trial.play([:right], 40)
+  expect trial.mishaps == [:blocked] and trial.porter.body.x < hotel.trolley.left
+  trial.play([:jump], 40)
+  expect trial.porter.body.x > hotel.trolley.right
+}
+
+test "a jump that's asked for just before he lands counts, and one in midair doesn't" {
+  (delay, jumps_again) = each((10, false), (19, true))
+  var trial = Trial(-5500, 0, 1800)
+  trial.play([:jump], delay)
+  trial.play([:jump], 30 - delay)
+  expect (trial.porter.body.y > 0) == jumps_again
+}
+
+test "a fall of over three meters knocks out all but a tiny porter" {
+  (drop, height, is_hurt) = each((5000, 600, false), (3001, 601, true), (3000, 1800, false))
+  var trial = Trial(-5500, drop, height)
+  trial.play([], 60)
+  expect trial.porter.body.y == 0 and trial.mishaps.has(:fell_hard) == is_hurt
+}
+
+test "he lies still for three seconds, and then does what he was last told" {
+  var trial = Trial(-5500, 4000, 1800)
+  while trial.mishaps.is_empty() { trial.play([], 1) }
+  trial.play([:right, :jump], 90)
+  expect trial.porter.body.x == -5500 and trial.porter.body.y == 0
+  trial.play([], 1)
+  expect trial.porter.body.x > -5500
+}
+
+test "nobody is hurt by his own jump" {
+  var trial = Trial(-6000, 0, each(601, 1800, 3600, 4500, 6000))
+  trial.play([:jump], 60)
+  expect trial.mishaps == []
+}
+
+test "a heavy porter crashes down through the rack, which breaks his fall" {
+  var trial = Trial(-3400, 4000, 1800)
+  trial.play([], 90)
+  expect trial.porter.body.y == 0 and trial.mishaps == [:broke(:shelf)]
+}
+
+test "the rack can be climbed only at a middling size" {
+  (height, y) = each((450, 0), (900, 3250), (1800, 0))
+  var trial = Trial(-3400, 0, height)
+  for _ in 0..5 { trial.play([:jump], 30) }
+  expect trial.porter.body.y == y
+}
+
+// The hatches let nobody grow past the last of these heights.
+test "whoever is heavy enough to break into the vault can jump out again" {
+  var trial = Trial(-10_000, 0, each(2726, 3600, 4616))
+  trial.play([], 60)
+  expect trial.porter.body.y == hotel.vault_floor and trial.mishaps == [:broke(:boards)]
+  for _ in 0..3 { trial.play([:right, :jump], 40) }
+  expect trial.porter.body.y == hotel.cellar_floor
+}
