@@ -56,11 +56,13 @@ pub const masonry: List<Rect> = [
   // The ground under the balcony, and under the cellar.
   Rect(west_wall, gap_left, vault_floor, 0),
   Rect(gap_right, east_wall, vault_floor, cellar_floor),
+  // The cellar's end.
+  Rect(19_700, east_wall, cellar_floor, cellar_ceiling),
   // The main floor, with three hatches that get narrower toward the far end.
   Rect(gap_right, -2400, cellar_ceiling, 0),
   Rect(-200, 11_540, cellar_ceiling, 0),
   Rect(12_460, 18_770, cellar_ceiling, 0),
-  Rect(19_230, east_wall, cellar_floor, 0),
+  Rect(19_230, east_wall, cellar_ceiling, 0),
   // The lobby's ceiling, on each side of the chute from the duct.
   Rect(west_wall, -1600, lobby_ceiling, roof),
   Rect(-600, 0, lobby_ceiling, duct_floor),

@@ -1,8 +1,10 @@
 // How the porter moves. Speeds are in millimeters a tick, and there are 30 ticks in a second.
 import ./body { Body, Height, follows_perspective }
 import ./floors { Floors, Material, is_overloaded }
+import ./ladders { Climb, Way }
 
 const gravity = 22
+const climbing_speed = 200
 
 // A fall longer than this knocks him out, unless he's tiny.
 const safe_drop = 3000
@@ -12,6 +14,9 @@ const knockout_ticks = 90
 // A jump still counts if it's asked for this long before he lands, or after he runs off an edge.
 const jump_grace_ticks = 4
 
+// He goes to a ladder by himself if it's within this long a run, so nobody has to stop right at it.
+const ladder_reach_ticks = 10
+
 // A terminal doesn't say when a key is released, so he keeps running until he's told otherwise.
 pub type Command = left | right | up | down | jump
 
@@ -20,10 +25,10 @@ pub table Direction | sign: Int {
   right             | 1
 }
 
-pub type Activity = free | knocked_out(ticks_left: Int)
+pub type Activity = free | approaching(Climb) | climbing(Climb) | knocked_out(ticks_left: Int)
 
 // What the player may need to be told about.
-pub type Mishap = blocked | broke(Material) | fell_hard
+pub type Mishap = blocked | too_large_to_climb | broke(Material) | fell_hard
 
 pub type Porter {
   pub readonly body: Body,
@@ -65,12 +70,31 @@ pub fn Porter.obey(edit self, command: Command) {
   match command {
     :left => @set_off(:left)
     :right => @set_off(:right)
-    :down => @is_running = false
-    :up | :jump => @jump_request_ticks = jump_grace_ticks
+    :down => if not @take_ladder(:down) { @is_running = false }
+    :up => if not @take_ladder(:up) { @jump_request_ticks = jump_grace_ticks }
+    :jump => @jump_request_ticks = jump_grace_ticks
   }
 }
 
+pub fn Porter.climb_in_reach(self, way: Way) -> Climb? {
+  ladders.find_climb(@body, way, running_speed(@body.height) * ladder_reach_ticks)
+}
+
+fn Porter.take_ladder(edit self, way: Way) -> Bool {
+  climb = @climb_in_reach(way) else return false
+  @activity = match @activity {
+    :free | :approaching(_) => :approaching(climb)
+    :climbing(current) => :climbing(Climb { ..current, way })
+    :knocked_out(_) => return false
+  }
+
+  @is_running = false
+  true
+}
+
+// On a ladder, this chooses which way he'll run at the end of it.
 fn Porter.set_off(edit self, direction: Direction) {
+  if @activity is :approaching(_) { @activity = :free }
   @facing = direction
   @is_running = true
 }
@@ -100,6 +124,8 @@ pub fn Porter.tick(edit self, edit ground: Floors) -> Mishap? {
   var stride = 0
   match @activity {
     :free => if @is_running { stride = @facing.sign * @pace() }
+    :approaching(climb) => stride = (climb.ladder.x - @body.x).clamp(-@pace(), @pace())
+    :climbing(climb) => return @climb_on(climb)
     :knocked_out(ticks_left) => @activity = if ticks_left > 1 {
       :knocked_out(ticks_left - 1)
     } else {
@@ -108,6 +134,11 @@ pub fn Porter.tick(edit self, edit ground: Floors) -> Mishap? {
   }
 
   is_blocked = not @body.move_across(stride)
+  if @activity is :approaching(climb) {
+    if @body.x == climb.ladder.x { return @climb_on(climb) }
+    if is_blocked { @activity = :free }
+  }
+
   @jump_or_fall(ground)
   @land(edit ground) else if is_blocked { :blocked } else { none }
 }
@@ -115,6 +146,15 @@ pub fn Porter.tick(edit self, edit ground: Floors) -> Mishap? {
 fn Porter.pace(self) -> Int {
   speed = running_speed(@body.height)
   if @is_standing and @body.posture is :squeezing { speed * 3 / 5 } else { speed }
+}
+
+// He passes through trapdoors as he climbs, and lets go at the end or where he doesn't fit.
+fn Porter.climb_on(edit self, climb: Climb) -> Mishap? {
+  fits = @body.move_up((climb.goal() - @body.y).clamp(-climbing_speed, climbing_speed))
+  (@is_standing, @footing_ticks, @jump_request_ticks) = (false, 0, 0)
+  (@fall_start, @upward_speed) = (@body.y, 0)
+  @activity = if fits and @body.y != climb.goal() { :climbing(climb) } else { :free }
+  if fits { none } else { :too_large_to_climb }
 }
 
 fn Porter.jump_or_fall(edit self, ground: Floors) {

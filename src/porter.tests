@@ -29,10 +29,10 @@ fn chances_to_clear_the_gap(height: Height) -> Int {
 }
 
 test "he runs until he's told to stop" {
-  var trial = Trial(-5000, 0, 1800)
+  var trial = Trial(-6500, 0, 1800)
   trial.play([:right], 15)
   trial.play([:down], 15)
-  expect trial.porter.body.x == -2000 and trial.porter.body.y == 0
+  expect trial.porter.body.x == -3500 and trial.porter.body.y == 0
 }
 
 test "only a large porter clears the gap, and he needn't be exact" {
@@ -98,4 +98,52 @@ test "whoever is heavy enough to break into the vault can jump out again" {
   expect trial.porter.body.y == hotel.vault_floor and trial.mishaps == [:broke(:boards)]
   for _ in 0..3 { trial.play([:right, :jump], 40) }
   expect trial.porter.body.y == hotel.cellar_floor
+}
+
+test "he runs over a trapdoor unless he's told to go down" {
+  var trial = Trial(-3000, 0, 1000)
+  trial.play([:right], 30)
+  expect trial.porter.body.x > 0 and trial.porter.body.y == 0
+}
+
+test "he goes to a nearby ladder from either side, and waits at its end" {
+  var trial = Trial(each(-3000, -1300, -100), 0, 1800)
+  trial.play([:right, :down], 60)
+  expect trial.porter.body.x == -1300 and trial.porter.body.y == hotel.cellar_floor
+  trial.play([:up], 60)
+  expect trial.porter.body.y == 0 and trial.porter.is_standing and trial.mishaps == []
+}
+
+test "a turn on a ladder is taken at its end" {
+  var trial = Trial(-1300, 0, 1800)
+  trial.play([:down], 5)
+  trial.play([:right], 5)
+  expect trial.porter.body.x == -1300
+  trial.play([], 20)
+  expect trial.porter.body.x > 0 and trial.porter.body.y == hotel.cellar_floor
+}
+
+test "he can turn back on a ladder" {
+  var trial = Trial(19_000, 0, 1000)
+  trial.play([:up], 10)
+  trial.play([:down], 60)
+  expect trial.porter.body.y == 0 and trial.mishaps == []
+}
+
+test "a hatch that's too narrow drops him off its ladder" {
+  var trial = Trial(18_000, hotel.cellar_floor, 1800)
+  trial.play([:up], 60)
+  expect trial.porter.body.y == hotel.cellar_floor and trial.mishaps == [:too_large_to_climb]
+}
+
+test "however he's steered, he stays in the hotel and out of its walls" (
+  moves: List<(Command, u8)>,
+) {
+  var trial = Trial(each(-5000, 12_000), 0, 900)
+  for (command, ticks) in moves {
+    trial.play([command], ticks % 64)
+    now = trial.porter.body
+    expect hotel.has_room_for(now.outline()) and now.height <= 4616
+    expect hotel.west_wall < now.x < hotel.east_wall and hotel.vault_floor <= now.y < hotel.roof
+  }
 }
