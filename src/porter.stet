@@ -1,5 +1,6 @@
 // How the porter moves. Speeds are in millimeters a tick, and there are 30 ticks in a second.
 import ./body { Body, Height, follows_perspective }
+import ./drafts
 import ./floors { Floors, Material, is_overloaded }
 import ./ladders { Climb, Way }
 
@@ -99,7 +100,7 @@ fn Porter.set_off(edit self, direction: Direction) {
   @is_running = true
 }
 
-pub fn Porter.tick(edit self, edit ground: Floors) -> Mishap? {
+pub fn Porter.tick(edit self, edit ground: Floors, now: Size) -> Mishap? {
   claim follows_perspective(old @body, @body)
 
   // No fall hurts a tiny porter.
@@ -133,13 +134,14 @@ pub fn Porter.tick(edit self, edit ground: Floors) -> Mishap? {
     }
   }
 
-  is_blocked = not @body.move_across(stride)
+  wind = drafts.felt_by(@body, now)
+  is_blocked = not @body.move_across(stride + wind.across)
   if @activity is :approaching(climb) {
     if @body.x == climb.ladder.x { return @climb_on(climb) }
     if is_blocked { @activity = :free }
   }
 
-  @jump_or_fall(ground)
+  @jump_or_fall(ground, wind.up)
   @land(edit ground) else if is_blocked { :blocked } else { none }
 }
 
@@ -157,12 +159,14 @@ fn Porter.climb_on(edit self, climb: Climb) -> Mishap? {
   if fits { none } else { :too_large_to_climb }
 }
 
-fn Porter.jump_or_fall(edit self, ground: Floors) {
+// His speed settles to his terminal speed through the air, so air that rises faster lifts him.
+fn Porter.jump_or_fall(edit self, ground: Floors, updraft: Int) {
   if @jump_request_ticks > 0 and @footing_ticks > 0 and @activity is :free {
     @upward_speed = jumping_speed(@body.height)
     (@jump_request_ticks, @footing_ticks) = (0, 0)
   } else {
-    @upward_speed = max(@upward_speed - gravity, -terminal_speed(@body.height))
+    settled_speed = updraft - terminal_speed(@body.height)
+    @upward_speed += (settled_speed - @upward_speed).clamp(-gravity, gravity)
     @jump_request_ticks = max(@jump_request_ticks - 1, 0)
     @footing_ticks = max(@footing_ticks - 1, 0)
   }

@@ -1,7 +1,7 @@
 import ./hotel
 
 // A porter in a hotel of his own, and all that has gone wrong for him.
-type Trial { porter: Porter, ground: Floors, mishaps: List<Mishap> = [] }
+type Trial { porter: Porter, ground: Floors, now: Size = 0, mishaps: List<Mishap> = [] }
 
 fn Trial.new(x: Int, y: Int, height: Height) -> Trial {
   start = Body.at(x, y, height) else panic("he doesn't fit there")
@@ -11,7 +11,8 @@ fn Trial.new(x: Int, y: Int, height: Height) -> Trial {
 fn Trial.play(edit self, commands: [Command], ticks: Int) {
   for command in commands { @porter.obey(command) }
   for _ in 0..ticks {
-    if @porter.tick(edit @ground) is some(mishap) { @mishaps.push_unique(mishap) }
+    if @porter.tick(edit @ground, @now) is some(mishap) { @mishaps.push_unique(mishap) }
+    @now += 1
   }
 }
 
@@ -146,4 +147,34 @@ test "however he's steered, he stays in the hotel and out of its walls" (
     expect hotel.has_room_for(now.outline()) and now.height <= 4616
     expect hotel.west_wall < now.x < hotel.east_wall and hotel.vault_floor <= now.y < hotel.roof
   }
+}
+
+test "the vent lifts only a tiny porter to the shelf beside it" {
+  (height, y) = each((60, 2100), (280, 2100), (450, 0), (1100, 0))
+  var trial = Trial(9000, 0, height)
+  trial.play([], 60)
+  trial.play([:right], 10)
+  trial.play([:left], 1)
+  trial.play([:down], 30)
+  expect trial.porter.body.y == y
+}
+
+test "the duct blows a small porter back to the lobby at the same size" {
+  (height, is_blown) = each((450, true), (900, false))
+  var trial = Trial(17_000, hotel.duct_floor, height)
+  trial.play([], 150)
+  expect trial.porter.body.height == height
+  expect if is_blown { trial.porter.body.x < 0 } else { trial.porter.body.x == 17_000 }
+}
+
+test "the boiler blows a tiny porter to and fro, but he can get past it" {
+  var trial = Trial(5000, hotel.cellar_floor, each(28, 450))
+  trial.play([], 40)
+  blown_to = trial.porter.body.x
+  trial.play([], 40)
+  expect blown_to > 5000 and trial.porter.body.x <= blown_to
+  trial.play([:left], 150)
+  expect trial.porter.body.x < 3000
+  trial.play([:right], 300)
+  expect trial.porter.body.x > 9000
 }
