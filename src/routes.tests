@@ -1,0 +1,70 @@
+// Ways round the hotel, steered as a player would steer, for other tests to use.
+import ./body { Body }
+import ./hotel
+import ./porter { Command }
+import ./run { Run }
+
+pub fn wait(edit attempt: Run, ticks: Int) {
+  for _ in 0..ticks { _ = attempt.tick() }
+}
+
+fn go(edit attempt: Run, command: Command, until: fn(Body) -> Bool) {
+  attempt.obey(command)
+  while not attempt.is_over() and not until(attempt.porter.body) { _ = attempt.tick() }
+}
+
+// Delivers the first key, and lets the minute run out.
+pub fn one_key(late_by: Int = 0) -> Run {
+  var attempt = Run()
+  wait(edit attempt, late_by)
+  to_mouse_hole(edit attempt)
+  wait(edit attempt, run.time_limit)
+  attempt
+}
+
+fn to_mouse_hole(edit attempt: Run) {
+  go(edit attempt, :right, at => at.x > 2500)
+  go(edit attempt, :jump, at => at.x > 21_000)
+}
+
+// Goes out by the cellar, and comes up the ladder at `x`.
+fn through_cellar(edit attempt: Run, x: Int, hesitation: Int) {
+  go(edit attempt, :down, at => at.y == hotel.cellar_floor)
+  wait(edit attempt, hesitation)
+  go(edit attempt, :right, at => at.x > x - 500)
+  go(edit attempt, :up, at => at.y == 0)
+  wait(edit attempt, hesitation)
+}
+
+// Follows the rooms' hints in order, and pauses for `hesitation` ticks after each ladder.
+pub fn every_key(hesitation: Int = 0) -> Run {
+  var attempt = Run()
+  to_mouse_hole(edit attempt)
+
+  go(edit attempt, :left, at => at.x < 19_500)
+  go(edit attempt, :up, at => at.y == hotel.duct_floor)
+  wait(edit attempt, hesitation)
+  go(edit attempt, :left, at => at.x < -3500 and at.y == 3250)
+
+  go(edit attempt, :right, at => at.x > 8900)
+  go(edit attempt, :down, at => at.y > 2200)
+  go(edit attempt, :right, at => at.x > 10_300 and at.y == 2100)
+
+  // From 45 cm in the lobby, one long loop and one short one make him 3.6 m.
+  go(edit attempt, :left, at => at.x < -600)
+  through_cellar(edit attempt, 19_000, hesitation)
+  back_to_lobby(edit attempt)
+  through_cellar(edit attempt, 12_000, hesitation)
+  back_to_lobby(edit attempt)
+
+  go(edit attempt, :left, at => at.x < -6000)
+  go(edit attempt, :jump, at => at.x < -13_500 and at.y == 0)
+  go(edit attempt, :right, at => at.x > -11_500)
+  go(edit attempt, :down, _ => false)
+  attempt
+}
+
+fn back_to_lobby(edit attempt: Run) {
+  go(edit attempt, :left, at => at.x < 7800)
+  go(edit attempt, :jump, at => at.x < -600)
+}

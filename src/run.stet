@@ -1,0 +1,84 @@
+// One attempt at delivering the keys. It has no clock or chance of its own, so its moves are enough
+// to play it again.
+import ./body { Body, follows_perspective }
+import ./floors { Floors }
+import ./porter { Command, Mishap, Porter }
+import ./rooms { Room }
+
+pub const ticks_per_second = 30
+pub const time_limit = 60 * ticks_per_second
+
+pub type Tick = Int where 0 <= it <= time_limit
+
+pub data Move { tick: Tick, command: Command }
+pub data Delivery { room: Room, tick: Tick }
+pub type Event = delivered(Room) | mishap(Mishap)
+
+pub type Run {
+  pub readonly porter: Porter,
+  pub readonly ground: Floors,
+  pub readonly now: Tick = 0,
+  pub readonly deliveries: List<Delivery> = [],
+  pub readonly moves: List<Move> = [],
+}
+
+pub fn Run.new() -> Run {
+  start = Body.at(-2000, 0, body.usual_height) else panic("the lobby has room for the porter")
+  Run { porter: Porter(start), ground: Floors() }
+}
+
+pub fn Run.has_delivered(self, room: Room) -> Bool {
+  @deliveries.any(delivery => delivery.room == room)
+}
+
+pub fn Run.is_complete(self) -> Bool { Room.all.all(room => @has_delivered(room)) }
+
+pub fn Run.is_over(self) -> Bool { @now == time_limit or @is_complete() }
+
+pub fn Run.obey(edit self, command: Command) {
+  claim @porter.body == old @porter.body
+
+  if @is_over() { return }
+  @moves.push(Move { tick: @now, command })
+  @porter.obey(command)
+}
+
+pub fn Run.tick(edit self) -> Event? {
+  claim follows_perspective(old @porter.body, @porter.body)
+  claim if (old self).is_over() { identical(self, old self) } else { @now == old @now + 1 }
+
+  if @is_over() { return none }
+  @ground.tick()
+  mishap = @porter.tick(edit @ground, @now)
+  @now += 1
+  room = @room_at_hand() else return :mishap(try mishap)
+  @deliveries.push(Delivery { room, tick: @now })
+  :delivered(room)
+}
+
+// He has to stand at a door, so a shelf that breaks under him delivers nothing.
+fn Run.room_at_hand(self) -> Room? {
+  if not @porter.is_standing { return none }
+  for room in Room.all {
+    is_at_door = @porter.body.y == room.y and @porter.body.outline().overlaps(room.door())
+    if is_at_door and not @has_delivered(room) { return room }
+  }
+
+  none
+}
+
+// The first rule, for any keys at all: if he stays in the corridor and ends where he began, he's
+// exactly as tall as he was. A step with no command is a tick.
+pub fn round_trip_restores_his_size(start: Run, steps: [Command?]) -> Bool {
+  claim result
+
+  var run = copy start
+  for step in steps {
+    invariant run.porter.body.gauge == start.porter.body.gauge
+
+    if not run.porter.body.is_in_corridor() { return true }
+    if step is some(command) { run.obey(command) } else { _ = run.tick() }
+  }
+
+  run.porter.body.x != start.porter.body.x or run.porter.body.height == start.porter.body.height
+}

@@ -1,0 +1,27 @@
+import ./routes
+
+test "the hints lead to every room within the minute, even with a second lost at each ladder" {
+  attempt = routes.every_key(hesitation: each(0, 30))
+  expect attempt.deliveries.map(delivery => delivery.room) == Room.all
+  expect attempt.is_over() and attempt.now < time_limit
+}
+
+test "a room takes its key once, and the run ends after exactly a minute" {
+  attempt = routes.one_key()
+  expect attempt.deliveries.size == 1 and attempt.now == 1800 and not attempt.is_complete()
+}
+
+test "nothing changes once a run is over" {
+  finished = routes.every_key()
+  var attempt = copy finished
+  attempt.obey(:jump)
+  expect attempt.tick() is none and attempt == finished
+}
+
+test "a porter who breaks the shelf at a door delivers nothing" {
+  (height, is_delivered) = each((1100, true), (1200, false))
+  above_shelf = Body.at(-3500, 3500, height) else panic("he doesn't fit there")
+  var attempt = Run { porter: Porter(above_shelf), ground: Floors() }
+  routes.wait(edit attempt, 60)
+  expect attempt.has_delivered(:top_shelf) == is_delivered
+}
