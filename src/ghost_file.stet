@@ -1,0 +1,34 @@
+// Keeps the best run between games. Only its moves are saved, and its result comes from playing
+// them again, so the file can't hold a time that its ghost doesn't run.
+import io
+import json { Json }
+import settings
+import ./ghost
+import ./run { Move, Run }
+
+data Saved { moves: List<Move> }
+Saved is Json { is_saved = true }
+
+// Returns the file to use if the player names none, and makes its folder.
+pub fn usual_path() -> Path {
+  folder = settings.path("XDG_STATE_HOME/shrinking-corridor")
+    else settings.path("HOME/.local/state/shrinking-corridor")
+    else fail settings.invalid("HOME", "it isn't set, so name a file with --ghost")
+  io.make_private_folders(folder)
+  "{folder}/ghost.json"
+}
+
+fn decode(contents: [u8]) -> Run { ghost.replay(json.decode_saved<Saved>(contents).moves) }
+
+pub fn load(path: Path) -> Run? {
+  contents = io.read(path) catch io.Error { reason: :missing, .. } { return none }
+  decode(contents)
+}
+
+// Another game may have saved a better run since this one began, and then that one stays.
+pub fn save_if_best(path: Path, attempt: Run) {
+  io.update(path, contents => {
+    if contents is some(saved) and not ghost.is_record(attempt, decode(saved)) { return copy saved }
+    json.encode(Saved { moves: attempt.moves }).into_bytes()
+  })
+}
