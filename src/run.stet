@@ -27,9 +27,11 @@ pub fn Run.new() -> Run {
   Run { porter: Porter(start), ground: Floors() }
 }
 
-pub fn Run.has_delivered(self, room: Room) -> Bool {
-  @deliveries.any(delivery => delivery.room == room)
+pub fn Run.delivery_time(self, room: Room) -> Tick? {
+  @deliveries.first_where(delivery => delivery.room == room)?.tick
 }
+
+pub fn Run.has_delivered(self, room: Room) -> Bool { @delivery_time(room) is not none }
 
 pub fn Run.is_complete(self) -> Bool { Room.all.all(room => @has_delivered(room)) }
 

@@ -1,0 +1,66 @@
+// What the game says to the player.
+import ./app { App }
+import ./body { Body }
+import ./porter { Mishap }
+import ./rooms { Room }
+import ./run
+
+pub fn seconds(ticks: Int) -> Text { (F64(ticks) / F64(run.ticks_per_second)).to_fixed(2) }
+
+pub fn height(mm: Int) -> Text {
+  if mm < 1000 { "{mm / 10} cm" } else { "{mm / 1000}.{(mm / 10 % 100).zero_pad(2)} m" }
+}
+
+pub fn weight(milligrams: Int) -> Text {
+  grams = milligrams / 1000
+  if grams == 0 { return "{milligrams} mg" }
+  if grams < 1000 { "{grams} g" } else { "{grams / 1000}.{grams / 100 % 10} kg" }
+}
+
+pub fn message(game: App) -> Text {
+  match game.phase {
+    :ready => "The corridor shrinks you. The cellar and the duct don't. Move to start."
+    :paused => "Paused. Move to go on."
+    :over => verdict(game)
+    :running => advice(game)
+  }
+}
+
+fn verdict(game: App) -> Text {
+  if game.attempt.is_complete() {
+    "Every key delivered in {seconds(game.attempt.now)} s."
+  } else {
+    "Time's up, with {game.attempt.deliveries.size} of {Room.all.size} keys delivered."
+  }
+}
+
+pub fn room_report(game: App, room: Room) -> Text {
+  tick = game.attempt.delivery_time(room) else return room.hint
+  "Delivered at {seconds(tick)} s"
+}
+
+fn advice(game: App) -> Text {
+  match game.recent_event() {
+    some(:delivered(room)) => "Room {room.number()} has its key!"
+    some(:mishap(mishap)) => explain(mishap, game.attempt.porter.body)
+    none => {
+      next = Room.all.first_where(room => not game.attempt.has_delivered(room))
+        else panic("a run ends at its last key")
+      "Room {next.number()}: {next.hint}"
+    }
+  }
+}
+
+fn explain(mishap: Mishap, now: Body) -> Text {
+  match mishap {
+    :blocked if now.height == body.min_height => "Any smaller and you'd vanish. Turn back."
+    :blocked => "No room that way. Jump it, turn back, or come again at another size."
+    :too_large_to_climb => "You're too large for this hatch."
+    :broke(:shelf) => "Crack! A shelf holds only 20 kg. It'll be mended in a moment."
+    :broke(_) => "Crash! The floor gives way."
+    :fell_hard => "Knocked out! Only a porter of 60 cm or less can fall that far."
+  }
+}
+
+expect height(450) == "45 cm" and height(3050) == "3.05 m" and seconds(1327) == "44.23"
+expect weight(271) == "271 mg" and weight(17_344) == "17 g" and weight(1_125_000) == "1.1 kg"
