@@ -1,5 +1,6 @@
 // The state of the game around a run. There are no ports here, so the caller says when time passes.
 import ./camera { Camera }
+import ./ghost { Ghost }
 import ./porter { Command }
 import ./run { Event, Run }
 
@@ -17,11 +18,27 @@ pub type App {
   pub readonly phase: Phase = :ready,
   pub readonly attempt: Run,
   pub readonly camera: Camera,
+  // The run to beat, as it ended. A new record takes its place only when the next attempt begins.
+  pub readonly best: Run?,
+  // The same run, as far as the clock has got.
+  pub readonly rival: Ghost?,
+  pub readonly unsaved: Run? = none,
+  pub readonly save_problem: Text? = none,
   news: News? = none,
   last_frame: Duration = 0s,
 }
 
-pub fn App.new() -> App { App { attempt: Run(), camera: camera.whole_hotel } }
+pub fn App.new(best: Run?) -> App {
+  App { attempt: Run(), camera: camera.whole_hotel, best, rival: ghost_of(best) }
+}
+
+fn ghost_of(best: Run?) -> Ghost? { Ghost((try best).moves) }
+
+pub fn App.has_set_record(self) -> Bool { @phase is :over and ghost.is_record(@attempt, @best) }
+
+pub fn App.note_saved(edit self) { (@unsaved, @save_problem) = (none, none) }
+
+pub fn App.note_save_failed(edit self, problem: Str) { @save_problem = problem }
 
 // The first move starts the clock, and any move ends a pause.
 pub fn App.steer(edit self, command: Command) {
@@ -38,7 +55,14 @@ pub fn App.toggle_pause(edit self) {
   }
 }
 
-pub fn App.restart(edit self) { (@phase, @attempt, @news) = (:ready, Run(), none) }
+pub fn App.restart(edit self) {
+  claim if old @best is some(before) {
+    @best is some(after) and (after == before or ghost.beats(after.deliveries, before.deliveries))
+  }
+
+  if @has_set_record() { @best = @attempt }
+  (@phase, @attempt, @rival, @news) = (:ready, Run(), ghost_of(@best), none)
+}
 
 // `elapsed` is how long the program has been running.
 pub fn App.advance_to(edit self, elapsed: Duration) {
@@ -52,7 +76,9 @@ fn App.tick(edit self) {
 
   if @attempt.tick() is some(event) { @announce(event) }
   @camera.glide_toward(camera.following(@attempt.porter))
+  if edit @rival is some(rival) { rival.tick() }
   if @attempt.is_over() { @phase = :over }
+  if @has_set_record() { @unsaved = @attempt }
 }
 
 // Being blocked is reported at every tick, so that news can go as soon as he's moving again.

@@ -1,28 +1,43 @@
-// corridor
+// corridor [--ghost FILE]
 //
-// Runs the game on the terminal until the player quits.
+// Runs the game on the terminal until the player quits, and saves each new best run.
 import cli
 import io
+import json
 import screen_io { ScreenIo }
+import system
 import terminal
 import extra/term_ui as ui
 import ./app { App }
+import ./ghost_file
 import ./view
 
 // Deliver five keys in a minute, along a corridor that really does get smaller.
-data Options is cli.Cli {}
+data Options {
+  ghost: cli.File?,  // keep the best run in this file
+}
+
+Options is cli.Cli { ghost as "--ghost FILE" }
 
 // How long the program has to finish after a signal such as SIGTERM.
 const time_to_stop = 5s
+const save_interval = 500ms
+
+// Play goes on after a failure, and the save is tried again.
+fn save_record(path: Path, edit game: App) {
+  record = game.unsaved else return
+  ghost_file.save_if_best(path, record) catch e { return game.note_save_failed("{e}") }
+  game.note_saved()
+}
 
 // Takes over the terminal, runs the view until it ends, and then puts the terminal back.
-fn run_on_screen(edit app: App) -> ui.Ending {
+fn run_on_screen(path: Path, edit game: App) -> ui.Ending {
+  options = ui.Options { uses_mouse: false }
   (ending, received) = terminal.full_screen(time_to_stop, screen => with ScreenIo = screen.io() {
-    ui.run(
-      edit app,
-      ui.Options { uses_mouse: false },
-      (edit draft, edit provider) => with ui.View = edit provider { view.show(edit draft) },
-    )
+    ui.run(edit game, options, (edit draft, edit provider) => with ui.View = edit provider {
+      view.show(edit draft)
+      if ui.every("save", save_interval) { save_record(path, edit draft) }
+    })
   })
 
   // If a signal stopped the program, it exits by that signal once main has returned.
@@ -31,10 +46,26 @@ fn run_on_screen(edit app: App) -> ui.Ending {
 }
 
 fn main() -> u8 {
-  _ = cli.read<Options>("corridor") catch e { return cli.report(e) }
-  var app = App.new()
-  ending = run_on_screen(edit app) catch e {
+  options = cli.read<Options>("corridor") catch e { return cli.report(e) }
+  path = (options.ghost?.path() else ghost_file.usual_path()) catch e {
+    return io.report(1, "corridor: there's nowhere to keep the ghost: {e}")
+  }
+
+  best = ghost_file.load(path) catch e {
+    return match e {
+      io.Error(reason) => io.report(1, "corridor: can't read the ghost: {reason}")
+      json.Error(reason) => io.report(1, "corridor: {path.display()} isn't a ghost: {reason}")
+    }
+  }
+
+  var game = App(best)
+  ending = run_on_screen(path, edit game) catch e {
     return io.report(1, "corridor: can't use the terminal: {e}")
+  }
+
+  save_record(path, edit game)
+  if game.save_problem is some(problem) {
+    return io.report(1, "corridor: your best run wasn't saved: {system.unquoted_line(problem)}")
   }
 
   match ending {

@@ -1,9 +1,11 @@
 // These tests run the real main on a fake terminal. Time is simulated, so waiting takes no time.
 import sockets { FakeSignals }
-import system { FakeEnv, FakeLog, FakeStdin, FakeStdout }
+import system { FakeDisk, FakeEnv, FakeLog, FakeStdin, FakeStdout }
 import unix { FakeTerminal }
+import ./routes
 
-with Env = FakeEnv.new(),
+with Env = FakeEnv { vars: Map(), arguments: ["--ghost", "ghost.json"] },
+  Fs, Disk, FileInfo, FileControl = FakeDisk.new(),
   Log = FakeLog.new(),
   Signals = FakeSignals.new(),
   Stdin = FakeStdin { input: [], stays_open: true },
@@ -35,4 +37,38 @@ test "the terminal is put back after SIGTERM" {
 test "it says so if there's no terminal" {
   Terminal.attached = false
   expect main() == 1 and Log.lines.any(line => line.contains("can't use the terminal"))
+}
+
+// Delivers the first key, and quits when the minute is up. A tiny screen keeps that quick.
+fn plan_a_run() {
+  run_as_written()
+  Terminal.after(100ms, 8, 4)
+  Signals.after(100ms, :winch)
+  Stdin.after(1s, "d")
+  Stdin.after(3s, " ")
+  Stdin.after(63s, "q")
+}
+
+test "a first run is saved" {
+  plan_a_run()
+  expect main() == 0 and ghost_file.load("ghost.json")?.deliveries.size == 1
+}
+
+test "a saved run outlasts a worse one" {
+  plan_a_run()
+  ghost_file.save_if_best("ghost.json", routes.every_key())
+  expect main() == 0 and ghost_file.load("ghost.json") == routes.every_key()
+}
+
+test "it says so if a best run can't be saved" {
+  plan_a_run()
+  Fs.free_bytes = 0
+  expect main() == 1 and Log.lines.any(line => line.contains("wasn't saved"))
+}
+
+test "a file that isn't a ghost is named, and left alone" {
+  Fs.files["ghost.json"] = copy "shopping list".bytes
+  Stdin.after(1s, "q")
+  expect main() == 1 and Fs.files["ghost.json"] == "shopping list"
+  expect Log.lines.any(line => line.contains("ghost.json") and line.contains("isn't a ghost"))
 }

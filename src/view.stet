@@ -75,7 +75,7 @@ fn status_bar(game: App) {
 
     if body.posture is :squeezing { ui.label("squeezing") }
     ui.spacer()
-    ui.label("THE SHRINKING CORRIDOR", style: Style { bold: true })
+    ui.label(words.heading(game), style: Style { bold: true })
   })
 }
 
@@ -93,8 +93,16 @@ fn draw_hotel(edit frame: Frame, game: App) {
 
   var canvas = Picture(frame.columns, frame.rows, game.camera, scenery.stone)
   scenery.paint(edit canvas, game.attempt)
+  if game.rival is some(rival) {
+    figure.paint(edit canvas, rival.run.porter, rival.run.now, :ghostly)
+  }
+
   figure.paint(edit canvas, game.attempt.porter, game.attempt.now, :solid)
   canvas.put_on(edit frame)
+
+  if game.rival is some(rival) and game.phase is not :ready {
+    point_out(edit frame, canvas, head_of(rival.run.porter), "G", 0xd8f0ff)
+  }
 
   for room in reverse Room.all {
     if game.attempt.has_delivered(room) { continue }

@@ -3,8 +3,8 @@ import ./routes
 
 type Screen { game: App, session: ui.Session, text: Text = "" }
 
-fn Screen.new(size: (Int, Int) = (80, 24)) -> Screen {
-  var screen = Screen { game: App(), session: ui.Session.new(size) }
+fn Screen.new(size: (Int, Int) = (80, 24), best: run.Run? = none) -> Screen {
+  var screen = Screen { game: App(best), session: ui.Session.new(size) }
   screen.render()
   screen
 }
@@ -77,4 +77,47 @@ test "a screen of any size can be drawn" {
   var screen = Screen((each(0, 1, 7, 250), each(0, 1, 4, 9, 70)))
   screen.play("d ", 2)
   expect screen.game.attempt.now == 2
+}
+
+fn Screen.deliver_first_key(edit self) {
+  @play("d", 23)
+  @play(" ", 145)
+}
+
+// Only the last frame is drawn, to keep the tests quick.
+fn Screen.run_out_the_clock(edit self) {
+  while @game.phase is :running { @game.advance_to(0s) }
+  @render()
+}
+
+test "a better run becomes the ghost, and a worse one doesn't" {
+  (best, standing, is_beaten) = each(
+    (routes.one_key(late_by: 30), "1.00 s ahead of the ghost", true),
+    (routes.every_key(), "level with the ghost", false),
+  )
+  var screen = Screen(best: best)
+  screen.deliver_first_key()
+  expect screen.text.contains(standing) and screen.game.rival?.run.now == screen.game.attempt.now
+
+  screen.run_out_the_clock()
+  expect screen.text.contains("Time's up, with 1 of 5")
+  expect screen.text.contains("A new best!") == is_beaten
+  expect (screen.game.unsaved is not none) == is_beaten
+
+  screen.play("r", 0)
+  expect screen.game.best == if is_beaten { routes.one_key() } else { best }
+  expect screen.game.rival?.run.now == 0
+}
+
+test "a ghost that's out of sight is pointed to" {
+  var screen = Screen(best: routes.one_key())
+  screen.play(" ", 150)
+  expect screen.text.contains("G>")
+}
+
+test "a run that's abandoned doesn't become the ghost" {
+  var screen = Screen()
+  screen.deliver_first_key()
+  screen.play("r", 0)
+  expect screen.game.best is none and screen.game.unsaved is none
 }

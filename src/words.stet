@@ -18,10 +18,15 @@ pub fn weight(milligrams: Int) -> Text {
 }
 
 pub fn message(game: App) -> Text {
+  if game.phase is not :running and game.save_problem is some(problem) {
+    return "Your best run isn't saved: {problem}"
+  }
+
   match game.phase {
     :ready => "The corridor shrinks you. The cellar and the duct don't. Move to start."
     :paused => "Paused. Move to go on."
-    :over => verdict(game)
+    :over if game.has_set_record() => "{verdict(game)} A new best! R races its ghost."
+    :over => "{verdict(game)} R tries again."
     :running => advice(game)
   }
 }
@@ -36,12 +41,24 @@ fn verdict(game: App) -> Text {
 
 pub fn room_report(game: App, room: Room) -> Text {
   tick = game.attempt.delivery_time(room) else return room.hint
-  "Delivered at {seconds(tick)} s"
+  delivered = "Delivered at {seconds(tick)} s"
+  ghost_tick = game.best?.delivery_time(room) else return delivered
+  if tick == ghost_tick { return "{delivered}, level with the ghost" }
+  side = if tick < ghost_tick { "ahead of" } else { "behind" }
+  "{delivered}, {seconds((tick - ghost_tick).abs())} s {side} the ghost"
+}
+
+pub fn heading(game: App) -> Text {
+  if game.phase is not :ready and game.best is some(best) and best.deliveries.last() is some(last) {
+    return "best: {best.deliveries.size.with_noun("key", "keys")} in {seconds(last.tick)}"
+  }
+
+  "THE SHRINKING CORRIDOR"
 }
 
 fn advice(game: App) -> Text {
   match game.recent_event() {
-    some(:delivered(room)) => "Room {room.number()} has its key!"
+    some(:delivered(room)) => "Room {room.number()} has its key! {room_report(game, room)}."
     some(:mishap(mishap)) => explain(mishap, game.attempt.porter.body)
     none => {
       next = Room.all.first_where(room => not game.attempt.has_delivered(room))
