@@ -1,3 +1,5 @@
+const above_crates = hotel.cellar_floor + 300
+
 type Stretch = Int where -5000 <= it <= 5000
 
 fn body_at(x: Int, y: Int, height: Height) -> Body {
@@ -19,14 +21,14 @@ test "any wandering in the corridor is undone by walking back" (stretches: List<
 }
 
 test "both service passages keep his size" {
-  var body = body_at(18_000, each(hotel.cellar_floor, hotel.duct_floor), 451)
+  var body = body_at(18_000, each(above_crates, hotel.duct_floor), 451)
   expect body.move_across(-18_000) and body.height == 451
 }
 
 test "going out by the cellar and back by the corridor doubles him" {
   var body = body_at(-1300, 0, usual_height)
-  expect body.move_up(hotel.cellar_floor) and body.move_across(13_300)
-  expect body.move_up(600 - hotel.cellar_floor) and body.move_across(-13_300)
+  expect body.move_up(above_crates) and body.move_across(13_300)
+  expect body.move_up(600 - above_crates) and body.move_across(-13_300)
   expect body.height == 3600
 }
 
@@ -61,7 +63,7 @@ test "he stops where he'd shrink to nothing, and still gets his size back" {
 }
 
 test "no wall is thin enough to step across" {
-  for wall in hotel.masonry + [hotel.trolley, hotel.barrels] {
+  for wall in hotel.masonry + hotel.crates + [hotel.trolley, hotel.barrels] {
     expect wall.right - wall.left > max_step and wall.top - wall.bottom > max_step
   }
 }

@@ -47,6 +47,12 @@ pub const trolley = Rect(4000, 6000, 360, 540)
 // They're the step by which to leave the vault.
 pub const barrels = Rect(-8400, gap_right, vault_floor, -4600)
 
+// They're low enough for the smallest porter to jump.
+pub const crates: List<Rect> = [
+  Rect(1400, 2000, cellar_floor, cellar_floor + 300),
+  Rect(15_000, 15_600, cellar_floor, cellar_floor + 300),
+]
+
 pub const masonry: List<Rect> = [
   // The shell.
   Rect(west_wall - 1000, west_wall, vault_floor, roof),
@@ -73,7 +79,7 @@ pub const masonry: List<Rect> = [
   Rect(20_100, 20_600, 300, 1500),
 ]
 
-const walls: List<Rect> = masonry + [trolley, barrels]
+const walls: List<Rect> = masonry + crates + [trolley, barrels]
 
 pub spec fn is_solid(x: Int, y: Int) -> Bool {
   (any wall in walls { wall.left <= x < wall.right and wall.bottom <= y < wall.top })

@@ -62,16 +62,18 @@ pub fn Picture.fill(edit self, area: Rect, color: Rgb) { @paint(area, (_, _) => 
 
 // Repaints each pixel of `color` that's beside one of another color.
 pub fn Picture.trim_edges(edit self, color: Rgb, trim: Rgb) {
-  before = copy self
+  var edges = List<(Int, Int)>()
   for row in 0..@height {
     for column in 0..@width {
-      if before.get(column, row) != color { continue }
+      if @get(column, row) != color { continue }
       neighbors = [(column - 1, row), (column + 1, row), (column, row - 1), (column, row + 1)]
-      if neighbors.any(((x, y)) => before.get(x, y) is some(other) and other != color) {
-        @set(column, row, trim)
+      if neighbors.any(((x, y)) => @get(x, y) is some(other) and other != color) {
+        edges.push((column, row))
       }
     }
   }
+
+  for (column, row) in edges { @set(column, row, trim) }
 }
 
 fn channels(color: Rgb) -> (Int, Int, Int) { (color >> 16, (color >> 8) & 255, color & 255) }

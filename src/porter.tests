@@ -178,3 +178,11 @@ test "the boiler blows a tiny porter to and fro, but he can get past it" {
   trial.play([:right], 300)
   expect trial.porter.body.x > 9000
 }
+
+test "even the smallest porter can jump a crate" {
+  var trial = Trial(14_000, hotel.cellar_floor, each(25, 450, 1800))
+  trial.play([:right], 20)
+  expect trial.mishaps == [:blocked]
+  trial.play([:jump], 20)
+  expect trial.porter.body.x > 15_600
+}

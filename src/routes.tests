@@ -31,6 +31,11 @@ fn to_mouse_hole(edit attempt: Run) {
 fn through_cellar(edit attempt: Run, x: Int, hesitation: Int) {
   go(edit attempt, :down, at => at.y == hotel.cellar_floor)
   wait(edit attempt, hesitation)
+  for crate in hotel.crates.filter(each => each.right < x) {
+    go(edit attempt, :right, at => at.outline().right > crate.left - 400)
+    attempt.obey(:jump)
+  }
+
   go(edit attempt, :right, at => at.x > x - 500)
   go(edit attempt, :up, at => at.y == 0)
   wait(edit attempt, hesitation)

@@ -38,8 +38,29 @@ fn paint_back_walls(edit canvas: Picture) {
   canvas.paint(Rect(0, hotel.far_end, 0, hotel.duct_floor), corridor_wall)
   canvas.paint(Rect(hotel.far_end, hotel.east_wall, 0, 1500), (x, y) => lobby_wall(4 * x, 4 * y))
 
-  // A level pipe shows that the cellar has no perspective.
+  // A level pipe and evenly spaced bulbs show that the cellar has no perspective.
   canvas.fill(Rect(hotel.gap_right, hotel.east_wall, -1000, -880), 0x586474)
+  for bulb in -4000..hotel.far_end by 3500 {
+    canvas.paint(Rect(bulb - 700, bulb + 700, -2400, -1000), (x, y) => {
+      lit(bricks(x, y), F64(x - bulb).hypot(F64(y + 1700)))
+    })
+
+    canvas.fill(Rect(bulb - 30, bulb + 30, -1600, -1000), 0x586474)
+  }
+}
+
+fn lit(wall: Rgb, from_bulb: F64) -> Rgb {
+  glow = if from_bulb < 130.0 {
+    100
+  } else if from_bulb < 350.0 {
+    20
+  } else if from_bulb < 650.0 {
+    8
+  } else {
+    0
+  }
+
+  blend(wall, 0xd8e8c0, glow)
 }
 
 fn bricks(x: Int, y: Int) -> Rgb {
@@ -83,6 +104,7 @@ fn paint_furniture(edit canvas: Picture) {
   }
 
   canvas.fill(deck, brass)
+  for crate in hotel.crates { canvas.fill(crate, brass) }
   canvas.paint(hotel.barrels, (_, y) => if y.floor_mod(700) < 200 { 0x484848 } else { 0x94602c })
 }
 
@@ -131,13 +153,14 @@ fn paint_splinters(edit canvas: Picture, floor: floors.Floor, ticks: Int) {
   }
 }
 
-// Streaks of dust, scattered by two primes, drift the way that the draft is blowing.
+// Streaks of dust, scattered by a prime, drift the way that the draft is blowing.
 fn paint_draft(edit canvas: Picture, draft: Draft, now: Size) {
   (area, wind) = (draft.area, draft.wind(now))
   (width, height) = (area.right - area.left, area.top - area.bottom)
-  for streak in 0..(width + height) / 450 {
-    x = area.left + (streak * streak * 7919 + now * wind.across / 2).floor_mod(width)
-    y = area.bottom + (streak * 1361 + now * wind.up / 3).floor_mod(height - 100)
+  streaks = 8 + width / 800
+  for streak in 0..streaks {
+    x = area.left + (streak * width / streaks + now * wind.across / 2).floor_mod(width)
+    y = area.bottom + (streak * 1619 + now * wind.up / 3).floor_mod(height - 100)
     canvas.fill(Rect(x, x + wind.across.abs(), y, y + 50 + wind.up / 2), 0x88c0d0)
   }
 
