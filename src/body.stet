@@ -191,6 +191,30 @@ pub proof fn deeper_is_never_larger(near: Body, far: Body) {
   claim far.height <= near.height
 }
 
+// His heights are in the ratio of his distances from the vanishing point, to within a millimeter.
+pub proof fn he_shrinks_as_the_corridor_does(near: Body, far: Body) {
+  require near.gauge == far.gauge, 0 <= near.x <= far.x <= hotel.far_end
+
+  spec near_distance = hotel.vanishing_point - near.x
+  spec far_distance = hotel.vanishing_point - far.x
+  claim (far.height - 1) * near_distance < near.height * far_distance
+  claim near.height * far_distance < (far.height + 1) * near_distance
+
+  rounding_keeps_ratio(near.gauge.height, near.gauge.distance, near_distance, far_distance)
+  rounding_keeps_ratio(near.gauge.height, near.gauge.distance, far_distance, near_distance)
+}
+
+proof fn rounding_keeps_ratio(height: Int, distance: Int, here: Int, there: Int) {
+  require height > 0, distance > 0, here > 0, there > 0
+
+  spec height_here = height * here / distance
+  spec height_there = height * there / distance
+  claim height_here * there < (height_there + 1) * here
+
+  prove height_here * distance * there <= height * here * there
+  prove height * there * here < (height_there + 1) * distance * here
+}
+
 // Growth can stop him, but it can't trap him.
 pub fn can_take_a_step_back(start: Body, dx: Step) -> Bool {
   claim result

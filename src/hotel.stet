@@ -97,6 +97,27 @@ pub proof fn room_has_nothing_solid(outline: Rect, x: Int, y: Int) {
   claim not is_solid(x, y)
 }
 
+// The sloping ceiling is rounded to a millimeter, so this counts an outline's edges as part of it.
+pub proof fn only_something_solid_refuses(outline: Rect) {
+  require outline.left < outline.right, outline.bottom < outline.top
+  require every x in outline.left..=outline.right {
+    every y in outline.bottom..=outline.top { not is_solid(x, y) }
+  }
+
+  claim has_room_for(outline)
+
+  // An overlap would include one of these corners.
+  prove every wall in walls {
+    if wall.overlaps(outline) {
+      not is_solid(max(wall.left, outline.left), max(wall.bottom, outline.bottom))
+    }
+  }
+
+  prove if outline.overlaps(corridor) {
+    not is_solid(min(outline.right, far_end - 1), min(outline.top, duct_floor - 1))
+  }
+}
+
 test "the far end is a quarter as high as the lobby" {
   expect ceiling_at(0) == lobby_ceiling and ceiling_at(far_end) == 1500
 }
