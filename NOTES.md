@@ -12,3 +12,16 @@
 5. A floor breaks exactly when I stand on it and weigh more than it holds.
 6. When I'm tiny no fall hurts me, and when I'm large no draft moves me.
 7. The ghost does just what I did in my best run, and a worse run never replaces it.
+
+## Other rules
+- He starts at 1.8 m and 72 kg, and his weight goes with the cube of his height. Larger porters run faster and jump higher.
+- Squeezing takes him down to three fifths of his height and of his speed. It doesn't make him narrower, so a hatch judges him by his width.
+- The corridor won't take him below 25 mm. He stops there, and can walk back.
+- A shelf holds 20 kg, and is mended four seconds after it breaks. The boards over the vault hold 250 kg, and stay broken. He can pass through either from below or from the side.
+- A fall of over 3 m knocks out anyone over 60 cm. A floor that gives way, or a ladder that he grabs, breaks the fall.
+- Drafts move anyone under 90 cm, and the smaller he is, the more.
+- A key is delivered when he stands at its door, and the rooms can be taken in any order.
+- The clock starts at the first move, and stops while the game is paused or suspended.
+- Only a run that reaches its last key or the end of the minute, with at least one key, can become the ghost.
+- A ghost file that can't be read is left alone, and the game says so and exits with 1. A failed save is shown and tried again, and exits with 1 if it still fails at the end.
+- A ghost is saved as its moves, so a change to the course or to how he moves changes what an old ghost does.
