@@ -173,8 +173,6 @@ pub proof fn no_part_of_him_is_in_a_wall(body: Body, x: Int, y: Int) {
   require body.outline().has(x, y)
 
   claim not hotel.is_solid(x, y)
-
-  hotel.room_has_nothing_solid(body.outline(), x, y)
 }
 
 // His gauge stays the same for as long as he's in the corridor, so these compare any two moments of
@@ -212,7 +210,6 @@ proof fn rounding_keeps_ratio(height: Int, distance: Int, here: Int, there: Int)
   claim height_here * there < (height_there + 1) * here
 
   prove height_here * distance * there <= height * here * there
-  prove height * there * here < (height_there + 1) * distance * here
 }
 
 // Growth can stop him, but it can't trap him.

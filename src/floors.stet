@@ -87,13 +87,6 @@ pub fn Floors.bear(edit self, body: Body) -> Material? {
 
   var broken: Material? = none
   for index in 0..count {
-    invariant every i in 0..index {
-      (@conditions[i] is :whole)
-        == ((old @conditions)[i] is :whole and not is_overloaded(layout[i], body))
-    }
-
-    invariant every i in index..count { @conditions[i] == (old @conditions)[i] }
-
     if @conditions[index] is :whole and layout[index].gives_way(body) {
       @conditions[index] = :broken(0)
       broken = layout[index].material
