@@ -29,14 +29,18 @@ test "a file that isn't a ghost is refused, and left alone" {
   expect Fs.files["ghost.json"] == contents
 }
 
+// This is played when the tests are built, so that each simulated run has less to do.
+const quick_run = routes.one_key()
+
 test "a crash or a failing disk leaves the old ghost or the new one" {
-  (quick, slow) = (routes.one_key(), routes.one_key(late_by: 5))
-  save_if_best("ghost.json", slow)
+  slow = `{"moves":[{"tick":5,"command":"right"},{"tick":28,"command":"jump"}]}`
+  quick = `{"moves":[{"tick":0,"command":"right"},{"tick":23,"command":"jump"}]}`
+  io.save("ghost.json", slow)
   simulate(() => sim.with_crashes(() => {
-    save_if_best("ghost.json", quick) catch _ {}
+    save_if_best("ghost.json", quick_run) catch _ {}
   }))
 
   Disk.restart(Sim.below(9))
-  kept = load("ghost.json")
+  kept = io.read_text("ghost.json")
   expect kept == quick or kept == slow
 }
