@@ -1,3 +1,4 @@
+import crc
 import sim
 import system { FakeDisk }
 import tasks
@@ -43,4 +44,42 @@ test "a crash or a failing disk leaves the old ghost or the new one" {
   Disk.restart(Sim.below(9))
   kept = io.read_text("ghost.json")
   expect kept == quick or kept == slow
+}
+
+// Real saved runs. A ghost is only its moves, so if one of the next two tests fails, the course or
+// the movement has changed, and players' ghosts no longer do what they did. Don't just paste in the
+// new numbers: a spoiled ghost scores less than it should, and then a worse run replaces it.
+const every_key_file: [u8] = embed "old_ghosts/every_key.json"
+const clumsy_file: [u8] = embed "old_ghosts/clumsy.json"
+
+// Returns a checksum of where the ghost is at each tick, and at what size.
+fn path_checksum(saved: Run) -> u32 {
+  var rival = ghost.Ghost(saved.moves), checksum = u32(0)
+  while not rival.run.is_over() {
+    rival.tick()
+    at = rival.run.porter.body
+    checksum = crc.crc32(checksum, "{at.x} {at.y} {at.height} {at.posture}\n")
+  }
+
+  checksum
+}
+
+test "a whole round that was saved earlier still delivers each key at the same tick" {
+  Fs.files["ghost.json"] = every_key_file
+  saved = load("ghost.json") else panic("the file is there")
+  expect saved.deliveries.map(delivery => (delivery.room, delivery.tick))
+    == [(:mouse_hole, 161), (:top_shelf, 331), (:perch, 496), (:balcony, 1169), (:vault, 1212)]
+  expect path_checksum(saved) == 3_237_877_685
+
+  save_if_best("ghost.json", routes.every_key(hesitation: 1))
+  expect Fs.files["ghost.json"] == every_key_file
+}
+
+// He breaks a shelf, falls down the gap, sticks in a hatch, turns back on a ladder, is blown about
+// by the boiler and squeezes under the trolley.
+test "a clumsy run that was saved earlier still takes the same path" {
+  Fs.files["ghost.json"] = clumsy_file
+  saved = load("ghost.json") else panic("the file is there")
+  expect saved.deliveries.map(delivery => (delivery.room, delivery.tick)) == [(:mouse_hole, 1088)]
+  expect path_checksum(saved) == 2_119_100_529
 }
