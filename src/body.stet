@@ -80,7 +80,13 @@ pub fn Body.at(x: Int, y: Int, height: Height) -> Body? {
 
 pub fn Body.outline(self) -> Rect { outline_of(@x, @y, @height, @posture) }
 
-pub fn Body.is_in_corridor(self) -> Bool { hotel.is_corridor_level(@y) }
+pub fn Body.is_in_corridor(self) -> Bool {
+  // Every claim about his size relies on this. He's in the corridor however high he jumps, and
+  // leaves it only by going below its carpet or up into the duct.
+  claim result == not (@y < 0 or @y >= hotel.duct_floor)
+
+  hotel.is_corridor_level(@y)
+}
 
 // Weight goes with the cube of height, and is 72 kg at his usual height.
 pub fn Body.milligrams(self) -> Int { @height * @height * @height / 81 }
@@ -187,6 +193,13 @@ pub proof fn deeper_is_never_larger(near: Body, far: Body) {
   require near.gauge == far.gauge, near.x <= far.x
 
   claim far.height <= near.height
+}
+
+pub proof fn the_lobby_and_the_far_landing_keep_his_size(before: Body, after: Body) {
+  require after.gauge == before.gauge
+  require max(before.x, after.x) <= 0 or min(before.x, after.x) >= hotel.far_end
+
+  claim after.height == before.height
 }
 
 // His heights are in the ratio of his distances from the vanishing point, to within a millimeter.

@@ -25,6 +25,11 @@ test "both service passages keep his size" {
   expect body.move_across(-18_000) and body.height == 451
 }
 
+test "the corridor reaches from its carpet to the floor of the duct, and no further" {
+  (y, is_inside) = each((-1, false), (0, true), (2800, true), (6399, true), (6400, false))
+  expect body_at(-1100, y, 450).is_in_corridor() == is_inside
+}
+
 test "going out by the cellar and back by the corridor doubles him" {
   var body = body_at(-1300, 0, usual_height)
   expect body.move_up(above_crates) and body.move_across(13_300)

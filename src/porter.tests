@@ -101,6 +101,15 @@ test "whoever is heavy enough to break into the vault can jump out again" {
   expect trial.porter.body.y == hotel.cellar_floor
 }
 
+test "a jump from the top shelf into the corridor starts in it, so walking back restores his size" {
+  var trial = Trial(-1000, 3250, 450)
+  trial.play([:right, :jump], 40)
+  landed = trial.porter.body
+  expect landed.x > 3000 and landed.y == 0 and landed.height == 450 * (24_000 - landed.x) / 24_000
+  trial.play([:left], 40)
+  expect trial.porter.body.x < 0 and trial.porter.body.height == 450
+}
+
 test "he runs over a trapdoor unless he's told to go down" {
   var trial = Trial(-3000, 0, 1000)
   trial.play([:right], 30)
