@@ -97,13 +97,29 @@ pub spec fn follows_perspective(before: Body, after: Body) -> Bool {
   if before.is_in_corridor() { after.gauge == before.gauge } else { after.height == before.height }
 }
 
-spec fn height_after(body: Body, dx: Step) -> Int {
-  if body.is_in_corridor() { body.gauge.height_at(body.x + dx) } else { body.height }
+// How tall he'd be if he went straight across to `x`.
+fn Body.height_at(self, x: Int) -> Int {
+  if @is_in_corridor() { @gauge.height_at(x) } else { @height }
+}
+
+// Whether he'd fit at `x`, on his own level and at the size that he'd have there.
+pub spec fn would_fit_at(body: Body, x: Int) -> Bool { can_fit(x, body.y, body.height_at(x)) }
+
+// Whether there's room for a box that holds him all through a stride. It isn't enough that he fits
+// at both ends, since he may grow too large for an opening just before he's out of it.
+fn Body.is_way_clear(self, dx: Step) -> Bool {
+  claim if result and would_fit_at(self, @x + dx) {
+    every x in min(@x, @x + dx)..=max(@x, @x + dx) { would_fit_at(self, x) }
+  }
+
+  (near, far) = (min(@x, @x + dx), max(@x, @x + dx))
+  tallest = Height.of(@height_at(near)) else return false
+  hotel.has_room_for(Rect(near - tallest / 5, far + tallest / 5, @y, @y + tallest * 3 / 5))
 }
 
 // Steps sideways if he'd fit there at the size that he'd have there, and returns whether he did.
 pub fn Body.step(edit self, dx: Step) -> Bool {
-  claim result == can_fit(old @x + dx, old @y, height_after(old self, dx))
+  claim result == would_fit_at(old self, old @x + dx)
   claim if result { @x == old @x + dx and @y == old @y } else { self == old self }
   claim follows_perspective(old self, self)
 
@@ -131,15 +147,20 @@ pub fn Body.rise(edit self, dy: Step) -> Bool {
 pub fn Body.move_across(edit self, dx: Int) -> Bool {
   claim @y == old @y and follows_perspective(old self, self)
   claim result == (@x == old @x + dx)
-  claim result or not can_fit(@x + dx.sign(), @y, height_after(self, dx.sign()))
+  claim min(0, dx) <= @x - old @x <= max(0, dx)
+
+  // He passes only where he fits, and stops only where he doesn't.
+  claim every x in min(old @x, @x)..=max(old @x, @x) { would_fit_at(old self, x) }
+  claim result or not would_fit_at(old self, @x + dx.sign())
 
   var left = dx
   while left != 0 {
     invariant @y == old @y and follows_perspective(old self, self)
-    invariant @x + left == old @x + dx and (left == 0 or left.sign() == dx.sign())
+    invariant @x + left == old @x + dx and min(0, dx) <= left <= max(0, dx)
+    invariant every x in min(old @x, @x)..=max(old @x, @x) { would_fit_at(old self, x) }
 
     stride = left.clamp(-max_step, max_step)
-    if @step(stride) {
+    if @is_way_clear(stride) and @step(stride) {
       left -= stride
     } else if @step(left.sign()) {
       left -= left.sign()
@@ -231,4 +252,13 @@ pub fn can_take_a_step_back(start: Body, dx: Step) -> Bool {
 
   var body = copy start
   not body.step(dx) or (body.step(-dx) and body.x == start.x and body.height == start.height)
+}
+
+// However far he gets, he can walk all the way back, and is then as tall as he was.
+pub fn can_walk_back(start: Body, dx: Int) -> Bool {
+  claim result
+
+  var body = copy start
+  _ = body.move_across(dx)
+  body.move_across(start.x - body.x) and body.height == start.height
 }

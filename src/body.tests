@@ -61,6 +61,15 @@ test "growing under the trolley stops him, and he can back out" {
   expect body.move_across(6500 - body.x) and body.height == 560
 }
 
+// He outgrows the room in the last few millimeters, which one stride could otherwise skip.
+test "whether he gets out from under the trolley doesn't depend on where his strides fall" {
+  (height, gets_out) = each((520, true), (524, false))
+  for offset in 0..max_step {
+    var body = body_at(6500, 0, height)
+    expect body.move_across(-offset) and body.move_across(-3000) == gets_out
+  }
+}
+
 test "he stops where he'd shrink to nothing, and still gets his size back" {
   var body = body_at(0, 0, 28)
   expect not body.move_across(18_000) and body.height == min_height
