@@ -40,8 +40,11 @@ pub type Body {
   claim hotel.has_room_for(outline_of(@x, @y, @height, @posture))
   claim @height == @gauge.height_at(@x)
 
-// He's two fifths as wide as he's tall, and can squeeze down to three fifths of his height.
 fn outline_of(x: Coordinate, y: Coordinate, height: Height, posture: Posture) -> Rect {
+  // He's two fifths as wide as he's tall, and can squeeze down to three fifths of his height.
+  claim result.left == x - height / 5 and result.right == x + height / 5 and result.bottom == y
+  claim result.top - y == if posture is :upright { height } else { 3 * height / 5 }
+
   headroom = match posture {
     :upright => height
     :squeezing => height * 3 / 5
@@ -88,8 +91,12 @@ pub fn Body.is_in_corridor(self) -> Bool {
   hotel.is_corridor_level(@y)
 }
 
-// Weight goes with the cube of height, and is 72 kg at his usual height.
-pub fn Body.milligrams(self) -> Int { @height * @height * @height / 81 }
+pub fn Body.milligrams(self) -> Int {
+  // Weight goes with the cube of height, and is 72 kg at 1.8 m.
+  claim result == 72_000_000 * @height * @height * @height / (1800 * 1800 * 1800)
+
+  @height * @height * @height / 81
+}
 
 // What moving sideways may do to his size: the corridor keeps him in proportion to itself, and a
 // service passage keeps him as he is.
@@ -138,6 +145,7 @@ pub fn Body.rise(edit self, dy: Step) -> Bool {
   claim result == can_fit(old @x, old @y + dy, old @height)
   claim if result { @x == old @x and @y == old @y + dy } else { self == old self }
   claim @gauge == old @gauge and @height == old @height
+  claim every y in min(old @y, @y)..=max(old @y, @y) { can_fit(@x, y, @height) }
 
   self = fitted(@x, @y + dy, @gauge) else return false
   true
@@ -176,12 +184,15 @@ pub fn Body.move_across(edit self, dx: Int) -> Bool {
 pub fn Body.move_up(edit self, dy: Int) -> Bool {
   claim @x == old @x and @gauge == old @gauge and @height == old @height
   claim result == (@y == old @y + dy)
+  claim min(0, dy) <= @y - old @y <= max(0, dy)
+  claim every y in min(old @y, @y)..=max(old @y, @y) { can_fit(@x, y, @height) }
   claim result or not can_fit(@x, @y + dy.sign(), @height)
 
   var left = dy
   while left != 0 {
     invariant @x == old @x and @gauge == old @gauge and @height == old @height
-    invariant @y + left == old @y + dy and (left == 0 or left.sign() == dy.sign())
+    invariant @y + left == old @y + dy and min(0, dy) <= left <= max(0, dy)
+    invariant every y in min(old @y, @y)..=max(old @y, @y) { can_fit(@x, y, @height) }
 
     stride = left.clamp(-max_step, max_step)
     if @rise(stride) {
