@@ -47,10 +47,39 @@ fn Floor.is_under(self, outline: Rect) -> Bool {
   @y <= outline.bottom and @left < outline.right and outline.left < @right
 }
 
+// Whether some of his width is over the floor, or under it.
+pub spec fn is_in_line(floor: Floor, body: Body) -> Bool {
+  body.outline().right > floor.left and body.outline().left < floor.right
+}
+
+// Whether he'd come to floor `i` if he went straight down.
+pub spec fn would_meet(ground: Floors, i: Int, body: Body) -> Bool {
+  0 <= i < count
+    and ground.conditions[i] is :whole
+    and layout[i].y <= body.y
+    and is_in_line(layout[i], body)
+}
+
 // Returns how far he could drop before he met a whole floor, or none if there's none under him.
 pub fn Floors.drop_below(self, body: Body) -> Int? {
+  claim every i in 0..count {
+    if would_meet(self, i, body) { result is some(drop) and drop <= body.y - layout[i].y }
+  }
+
+  claim if result is some(drop) {
+    any i in 0..count { would_meet(self, i, body) and drop == body.y - layout[i].y }
+  }
+
   var nearest: Int? = none
   for index, floor in layout {
+    invariant every i in 0..index {
+      if would_meet(self, i, body) { nearest is some(drop) and drop <= body.y - layout[i].y }
+    }
+
+    invariant if nearest is some(drop) {
+      any i in 0..index { would_meet(self, i, body) and drop == body.y - layout[i].y }
+    }
+
     if @conditions[index] is :whole and floor.is_under(body.outline()) {
       drop = body.y - floor.y
       nearest = min(drop, nearest else drop)
@@ -61,14 +90,11 @@ pub fn Floors.drop_below(self, body: Body) -> Int? {
 }
 
 pub spec fn is_overloaded(floor: Floor, body: Body) -> Bool {
-  body.y == floor.y
-    and body.outline().right > floor.left
-    and body.outline().left < floor.right
-    and match floor.material {
-      :shelf => body.milligrams() > 20_000_000
-      :boards => body.milligrams() > 250_000_000
-      :trapdoor => false
-    }
+  body.y == floor.y and is_in_line(floor, body) and match floor.material {
+    :shelf => body.milligrams() > 20_000_000
+    :boards => body.milligrams() > 250_000_000
+    :trapdoor => false
+  }
 }
 
 fn Floor.gives_way(self, body: Body) -> Bool {

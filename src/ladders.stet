@@ -11,6 +11,10 @@ pub const layout = [
   Ladder { x: 19_000, bottom: 0, top: hotel.duct_floor },
 ]
 
+pub fn Ladder.passes_through(self, body: Body) -> Bool {
+  body.x == @x and @bottom <= body.y <= @top
+}
+
 pub type Way = up | down
 pub data Climb { ladder: Ladder, way: Way }
 

@@ -1,4 +1,6 @@
 // How the porter moves. Speeds are in millimeters a tick, and there are 30 ticks in a second.
+part porter_rules
+
 import ./body { Body, Height, follows_perspective }
 import ./drafts
 import ./floors { Floors, Material, is_overloaded }
@@ -43,6 +45,10 @@ pub type Porter {
   footing_ticks: Int = 0,
   jump_request_ticks: Int = 0,
 }
+  claim if @activity is :approaching(climb) { ladders.layout.has(climb.ladder) }
+  claim if @activity is :climbing(climb) {
+    ladders.layout.has(climb.ladder) and climb.ladder.passes_through(@body)
+  }
 
 pub fn Porter.new(body: Body) -> Porter {
   is_standing = is_supported(body, Floors.new())
@@ -108,19 +114,8 @@ pub fn Porter.tick(edit self, edit ground: Floors, now: Size) -> Mishap? {
     @activity is not :knocked_out(_)
   }
 
-  // A floor breaks only under too much weight, and he's never left standing on one that should
-  // have.
-  claim every i in 0..floors.count {
-    if (old ground).conditions[i] is :whole and ground.conditions[i] is not :whole {
-      is_overloaded(floors.layout[i], @body)
-    }
-  }
-
-  claim every i in 0..floors.count {
-    if @is_standing and is_overloaded(floors.layout[i], @body) {
-      ground.conditions[i] is not :whole
-    }
-  }
+  claim floors_break_by_weight(old self, self, old ground, ground)
+  claim whole_floors_hold(old self, self, old ground)
 
   var stride = 0
   match @activity {
@@ -137,7 +132,7 @@ pub fn Porter.tick(edit self, edit ground: Floors, now: Size) -> Mishap? {
   wind = drafts.felt_by(@body, now)
   is_blocked = not @body.move_across(stride + wind.across)
   if @activity is :approaching(climb) {
-    if @body.x == climb.ladder.x { return @climb_on(climb) }
+    if climb.ladder.passes_through(@body) { return @climb_on(climb) }
     if is_blocked { @activity = :free }
   }
 
@@ -152,6 +147,8 @@ fn Porter.pace(self) -> Int {
 
 // He passes through trapdoors as he climbs, and lets go at the end or where he doesn't fit.
 fn Porter.climb_on(edit self, climb: Climb) -> Mishap? {
+  proved require ladders.layout.has(climb.ladder) and climb.ladder.passes_through(@body)
+
   fits = @body.move_up((climb.goal() - @body.y).clamp(-climbing_speed, climbing_speed))
   (@is_standing, @footing_ticks, @jump_request_ticks) = (false, 0, 0)
   (@fall_start, @upward_speed) = (@body.y, 0)
@@ -161,6 +158,8 @@ fn Porter.climb_on(edit self, climb: Climb) -> Mishap? {
 
 // His speed settles to his terminal speed through the air, so air that rises faster lifts him.
 fn Porter.jump_or_fall(edit self, ground: Floors, updraft: Int) {
+  proved require @activity is not :climbing(_)
+
   if @jump_request_ticks > 0 and @footing_ticks > 0 and @activity is :free {
     @upward_speed = jumping_speed(@body.height)
     (@jump_request_ticks, @footing_ticks) = (0, 0)

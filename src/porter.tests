@@ -85,6 +85,20 @@ test "a heavy porter crashes down through the rack, which breaks his fall" {
   expect trial.porter.body.y == 0 and trial.mishaps == [:broke(:shelf)]
 }
 
+test "running doesn't save a shelf from a porter who's too heavy for it" {
+  (height, holds) = each((1174, true), (1175, false))
+  var trial = Trial(-4100, 650, height)
+  trial.play([:right], 5)
+  expect (trial.porter.body.y == 650) == holds and trial.mishaps.has(:broke(:shelf)) != holds
+}
+
+test "the boards catch everyone who's light enough, however small" {
+  var trial = Trial(-10_000, -500, each(25, 450, 799, 1800, 2725))
+  trial.play([], 60)
+  expect trial.porter.body.y == hotel.cellar_floor and trial.porter.is_standing
+  expect trial.ground == Floors()
+}
+
 test "the rack can be climbed only at a middling size" {
   (height, y) = each((450, 0), (900, 3250), (1800, 0))
   var trial = Trial(-3400, 0, height)

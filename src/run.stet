@@ -38,7 +38,7 @@ pub fn Run.is_complete(self) -> Bool { Room.all.all(room => @has_delivered(room)
 pub fn Run.is_over(self) -> Bool { @now == time_limit or @is_complete() }
 
 pub fn Run.obey(edit self, command: Command) {
-  claim @porter.body == old @porter.body
+  claim @porter.body == old @porter.body and @ground == old @ground
 
   if @is_over() { return }
   @moves.push(Move { tick: @now, command })
@@ -48,6 +48,10 @@ pub fn Run.obey(edit self, command: Command) {
 pub fn Run.tick(edit self) -> Event? {
   claim follows_perspective(old @porter.body, @porter.body)
   claim if (old self).is_over() { identical(self, old self) } else { @now == old @now + 1 }
+  claim if not (old self).is_over() {
+    porter.floors_break_by_weight(old @porter, @porter, old @ground, @ground)
+      and porter.whole_floors_hold(old @porter, @porter, old @ground)
+  }
 
   if @is_over() { return none }
   @ground.tick()
