@@ -53,7 +53,7 @@ fn outline_of(x: Coordinate, y: Coordinate, height: Height, posture: Posture) ->
   Rect(x - height / 5, x + height / 5, y, y + headroom)
 }
 
-spec fn can_fit(x: Int, y: Int, height: Int) -> Bool {
+pub spec fn can_fit(x: Int, y: Int, height: Int) -> Bool {
   -100_000 <= x <= 100_000
     and -100_000 <= y <= 100_000
     and min_height <= height <= max_height

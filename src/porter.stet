@@ -1,8 +1,8 @@
 // How the porter moves. Speeds are in millimeters a tick, and there are 30 ticks in a second.
 part porter_rules
 
-import ./body { Body, Height, follows_perspective }
-import ./drafts
+import ./body { Body, Height, can_fit, follows_perspective, would_fit_at }
+import ./drafts { Wind }
 import ./floors { Floors, Material, is_overloaded }
 import ./ladders { Climb, Way }
 
@@ -71,7 +71,7 @@ fn is_supported(body: Body, ground: Floors) -> Bool {
 fn is_hard_fall(height: Height, drop: Int) -> Bool { height > tiny_height and drop > safe_drop }
 
 pub fn Porter.obey(edit self, command: Command) {
-  claim @body == old @body
+  claim @body == old @body and @upward_speed == old @upward_speed
   claim (@activity is :knocked_out(_)) == (old @activity is :knocked_out(_))
 
   match command {
@@ -108,14 +108,12 @@ fn Porter.set_off(edit self, direction: Direction) {
 
 pub fn Porter.tick(edit self, edit ground: Floors, now: Size) -> Mishap? {
   claim follows_perspective(old @body, @body)
-
-  // No fall hurts a tiny porter.
-  claim if @body.height <= 600 and old @activity is not :knocked_out(_) {
-    @activity is not :knocked_out(_)
-  }
-
   claim floors_break_by_weight(old self, self, old ground, ground)
   claim whole_floors_hold(old self, self, old ground)
+  claim moves_in(drafts.felt_by(old @body, now), old self, self, old ground)
+  claim drafts_spare_the_large(old self, self, old ground)
+  claim falls_spare_the_tiny(old self, self)
+  claim if @is_standing { is_held_up(@body, old ground) }
 
   var stride = 0
   match @activity {

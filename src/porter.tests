@@ -202,6 +202,16 @@ test "the boiler blows a tiny porter to and fro, but he can get past it" {
   expect trial.porter.body.x > 9000
 }
 
+test "no draft moves a large porter" {
+  (x, y) = each((9000, 0), (9000, hotel.duct_floor), (5000, hotel.cellar_floor))
+  var trial = Trial(x, y, each(900, 1800, if y == hotel.duct_floor { 2000 } else { 3000 }))
+  start = trial.porter.body
+  for _ in 0..80 {
+    trial.play([], 1)
+    expect trial.porter.body == start
+  }
+}
+
 test "even the smallest porter can jump a crate" {
   var trial = Trial(14_000, hotel.cellar_floor, each(25, 450, 1800))
   trial.play([:right], 20)

@@ -29,3 +29,98 @@ pub spec fn whole_floors_hold(before: Porter, after: Porter, ground: Floors) -> 
     }
   }
 }
+
+// How far across he means to go in this tick, by his own efforts.
+spec fn intended_stride(porter: Porter) -> Int {
+  is_crawling = porter.is_standing and porter.body.posture is :squeezing
+  pace = running_speed(porter.body.height) * (if is_crawling { 3 } else { 5 }) / 5
+  match porter.activity {
+    :free => if not porter.is_running { 0 } else if porter.facing is :left { -pace } else { pace }
+    :approaching(climb) => max(-pace, min(climb.ladder.x - porter.body.x, pace))
+    :climbing(_) | :knocked_out(_) => 0
+  }
+}
+
+// He goes `dx` across, or as much of it as he fits along.
+spec fn goes_across(before: Body, after: Body, dx: Int) -> Bool {
+  min(0, dx) <= after.x - before.x <= max(0, dx)
+    and (every x in min(before.x, after.x)..=max(before.x, after.x) { would_fit_at(before, x) })
+    and (after.x == before.x + dx or not would_fit_at(before, after.x + dx.sign()))
+}
+
+// He then goes up by no more than `dy`, and fits all the way.
+spec fn goes_up_at_most(before: Body, after: Body, dy: Int) -> Bool {
+  min(0, dy) <= after.y - before.y <= max(0, dy)
+    and every y in min(before.y, after.y)..=max(before.y, after.y) {
+      can_fit(after.x, y, after.height)
+    }
+}
+
+spec fn is_held_up(at: Body, ground: Floors) -> Bool {
+  not can_fit(at.x, at.y - 1, at.height) or any i in 0..floors.count {
+    floors.would_meet(ground, i, at) and floors.layout[i].y == at.y
+  }
+}
+
+// He moves up at `speed` and keeps it, unless a wall or a whole floor stops him.
+spec fn flies(before: Porter, after: Porter, ground: Floors, speed: Int) -> Bool {
+  at = after.body
+  is_stopped = if speed > 0 {
+    not can_fit(at.x, at.y + 1, at.height)
+  } else {
+    is_held_up(at, ground)
+  }
+
+  goes_up_at_most(before.body, at, speed)
+    and if after.upward_speed == speed {
+      at.y == before.body.y + speed
+    } else {
+      after.upward_speed == 0 and is_stopped
+    }
+}
+
+// He moves toward the end of the ladder, unless a wall stops him.
+spec fn climbs(before: Body, after: Porter, climb: Climb) -> Bool {
+  at = after.body
+  dy = max(-climbing_speed, min(climb.goal() - before.y, climbing_speed))
+  at.x == climb.ladder.x
+    and after.upward_speed == 0
+    and goes_up_at_most(before, at, dy)
+    and (at.y == before.y + dy or not can_fit(at.x, at.y + dy.sign(), at.height))
+}
+
+// Nothing moves him but his own efforts, gravity and `wind`, and nothing stops him but a wall or a
+// whole floor.
+pub spec fn moves_in(wind: Wind, before: Porter, after: Porter, ground: Floors) -> Bool {
+  if before.activity is :climbing(held) { return climbs(before.body, after, held) }
+
+  height = after.body.height
+  pull = wind.up - terminal_speed(height) - before.upward_speed
+  falling_speed = before.upward_speed + max(-gravity, min(pull, gravity))
+  goes_across(before.body, after.body, intended_stride(before) + wind.across)
+    and (flies(before, after, ground, falling_speed)
+      or (before.jump_request_ticks > 0 and flies(before, after, ground, jumping_speed(height)))
+      or (before.activity is :approaching(climb) and climbs(before.body, after, climb)))
+}
+
+// A large porter moves just as he would in still air. So if he's left alone, he's never carried
+// sideways or lifted.
+pub spec fn drafts_spare_the_large(before: Porter, after: Porter, ground: Floors) -> Bool {
+  is_idle = before.activity is :free
+    and not before.is_running
+    and before.jump_request_ticks == 0
+    and before.upward_speed <= 0
+  if before.body.height >= 900 {
+    moves_in(Wind {}, before, after, ground)
+      and if is_idle {
+        after.body.x == before.body.x and after.body.y <= before.body.y
+      }
+  }
+}
+
+// No fall knocks out a tiny porter, or even stops him running.
+pub spec fn falls_spare_the_tiny(before: Porter, after: Porter) -> Bool {
+  if after.body.height <= 600 and before.activity is not :knocked_out(_) {
+    after.activity is not :knocked_out(_) and after.is_running == before.is_running
+  }
+}

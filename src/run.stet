@@ -1,6 +1,7 @@
 // One attempt at delivering the keys. It has no clock or chance of its own, so its moves are enough
 // to play it again.
 import ./body { Body, follows_perspective }
+import ./drafts
 import ./floors { Floors }
 import ./porter { Command, Mishap, Porter }
 import ./rooms { Room }
@@ -45,12 +46,27 @@ pub fn Run.obey(edit self, command: Command) {
   @porter.obey(command)
 }
 
+// Returns the floors as the porter will find them in the next tick.
+fn mended(ground: Floors) -> Floors {
+  claim every i in 0..floors.count {
+    if ground.conditions[i] is :whole { result.conditions[i] is :whole }
+  }
+
+  var later = copy ground
+  later.tick()
+  later
+}
+
 pub fn Run.tick(edit self) -> Event? {
   claim follows_perspective(old @porter.body, @porter.body)
   claim if (old self).is_over() { identical(self, old self) } else { @now == old @now + 1 }
   claim if not (old self).is_over() {
-    porter.floors_break_by_weight(old @porter, @porter, old @ground, @ground)
-      and porter.whole_floors_hold(old @porter, @porter, old @ground)
+    ground = mended(old @ground)
+    porter.floors_break_by_weight(old @porter, @porter, ground, @ground)
+      and porter.whole_floors_hold(old @porter, @porter, ground)
+      and porter.moves_in(drafts.felt_by(old @porter.body, old @now), old @porter, @porter, ground)
+      and porter.drafts_spare_the_large(old @porter, @porter, ground)
+      and porter.falls_spare_the_tiny(old @porter, @porter)
   }
 
   if @is_over() { return none }
