@@ -1,17 +1,64 @@
 // A ghost plays an earlier run's moves again, in a hotel of its own.
+import ./porter { Command }
 import ./run { Delivery, Move, Run }
 
-pub type Ghost { pub readonly run: Run, script: List<Move>, next: Size = 0 }
+pub type Ghost { pub readonly run: Run, pub readonly script: List<Move>, next: Size = 0 }
 
 pub fn Ghost.new(script: [Move]) -> Ghost { Ghost { run: Run(), script } }
 
 pub fn Ghost.tick(edit self) {
-  while @script.get(@next) is some(move) and move.tick <= @run.now {
+  claim @script == old @script
+  claim if (old @run).is_over() { @run == old @run } else { @run.now == old @run.now + 1 }
+
+  while @step() is :moved {
+    invariant @script == old @script and @run.now == old @run.now
+    invariant @run.is_over() == (old @run).is_over() and if @run.is_over() { @run == old @run }
+  }
+}
+
+type Step = moved | ticked
+
+// Makes the next move if it's due, and otherwise lets a tick pass.
+fn Ghost.step(edit self) -> Step {
+  if @script.get(@next) is some(move) and move.tick <= @run.now {
     @run.obey(move.command)
     @next += 1
+    return :moved
   }
 
   _ = @run.tick()
+  :ticked
+}
+
+// Whether `script` has the moves that were made so far, and no others before now.
+spec fn is_record_so_far(script: [Move], attempt: Run) -> Bool {
+  made = attempt.moves.size
+  made <= script.size
+    and (every i in 0..made { script[i] == attempt.moves[i] })
+    and (made == script.size or script[made].tick >= attempt.now)
+}
+
+// For any keys at all: if `script` is the moves that the run ends with, its ghost was the same as
+// the run after every step, from his place and size to the floors and the deliveries. A step with
+// no command is a tick.
+pub fn ghost_repeats_the_run(steps: [Command?], script: [Move]) -> Bool {
+  claim result
+
+  var attempt = Run(), ghost = Ghost(script), has_kept_up = true
+  for step in steps {
+    invariant ghost.script == script
+    invariant if is_record_so_far(script, attempt) {
+      has_kept_up
+        and ghost.run == attempt
+        and (attempt.is_over() or ghost.next == attempt.moves.size)
+    }
+
+    if step is some(command) { attempt.obey(command) } else { _ = attempt.tick() }
+    _ = ghost.step()
+    has_kept_up = has_kept_up and ghost.run == attempt
+  }
+
+  attempt.moves != script or has_kept_up
 }
 
 // Returns the finished run that these moves lead to.

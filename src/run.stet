@@ -41,6 +41,15 @@ pub fn Run.is_over(self) -> Bool { @now == time_limit or @is_complete() }
 pub fn Run.obey(edit self, command: Command) {
   claim @porter.body == old @porter.body and @ground == old @ground
 
+  // Each move is recorded, unless the run is over.
+  claim if (old self).is_over() {
+    self == old self
+  } else {
+    @moves == old @moves + [Move { tick: @now, command }]
+  }
+
+  claim @now == old @now and @deliveries == old @deliveries
+
   if @is_over() { return }
   @moves.push(Move { tick: @now, command })
   @porter.obey(command)
