@@ -27,6 +27,29 @@ pub type App {
   news: News? = none,
   last_frame: Duration = 0s,
 }
+  claim (@phase is :over) == @attempt.is_over()
+
+  // The ghost plays the best run's moves, and keeps time with the player until it has finished.
+  claim (@rival is none) == (@best is none)
+  claim if @best is some(best) and @rival is some(rival) {
+    rival.script == best.moves
+      and (rival.run.now == @attempt.now or (rival.run.is_over() and rival.run.now < @attempt.now))
+  }
+
+  claim if @unsaved is some(record) { record.is_over() and record.deliveries.size > 0 }
+
+  // Nothing swaps the best run for a worse one.
+  claim every method {
+    if old @best is some(before) {
+      @best is some(after) and (after == before or ghost.beats(after.deliveries, before.deliveries))
+    }
+  }
+
+  // A new record waits to be saved, and only another record takes its place.
+  claim every method except [note_saved] {
+    @unsaved
+      == if @has_set_record() and old @phase is not :over { some(@attempt) } else { old @unsaved }
+  }
 
 pub fn App.new(best: Run?) -> App {
   App { attempt: Run(), camera: camera.whole_hotel, best, rival: ghost_of(best) }
@@ -56,9 +79,8 @@ pub fn App.toggle_pause(edit self) {
 }
 
 pub fn App.restart(edit self) {
-  claim if old @best is some(before) {
-    @best is some(after) and (after == before or ghost.beats(after.deliveries, before.deliveries))
-  }
+  spec is_record = (old @attempt).is_over() and ghost.is_record(old @attempt, old @best)
+  claim @best == if is_record { some(old @attempt) } else { old @best }
 
   if @has_set_record() { @best = @attempt }
   (@phase, @attempt, @rival, @news) = (:ready, Run(), ghost_of(@best), none)
@@ -74,11 +96,12 @@ pub fn App.advance_to(edit self, elapsed: Duration) {
 fn App.tick(edit self) {
   if @phase is not :running { return @camera.glide_toward(camera.whole_hotel) }
 
-  if @attempt.tick() is some(event) { @announce(event) }
+  news = @attempt.tick()
   @camera.glide_toward(camera.following(@attempt.porter))
   if edit @rival is some(rival) { rival.tick() }
   if @attempt.is_over() { @phase = :over }
   if @has_set_record() { @unsaved = @attempt }
+  if news is some(event) { @announce(event) }
 }
 
 // Being blocked is reported at every tick, so that news can go as soon as he's moving again.

@@ -88,6 +88,9 @@ pub proof fn records_only_improve(first: [Delivery], second: [Delivery], third: 
 }
 
 pub fn is_record(attempt: Run, best: Run?) -> Bool {
+  claim if best is none { result == (attempt.deliveries.size > 0) }
+  claim if best is some(holder) { result == beats(attempt.deliveries, holder.deliveries) }
+
   if best is some(holder) {
     beats(attempt.deliveries, holder.deliveries)
   } else {

@@ -27,8 +27,22 @@ pub fn load(path: Path) -> Run? {
 
 // Another game may have saved a better run since this one began, and then that one stays.
 pub fn save_if_best(path: Path, attempt: Run) {
-  io.update(path, contents => {
-    if contents is some(saved) and not ghost.is_record(attempt, decode(saved)) { return copy saved }
-    json.encode(Saved { moves: attempt.moves }).into_bytes()
-  })
+  // The ghost of an unfinished run would play on, and might not end as the run did.
+  proved require attempt.is_over() and attempt.deliveries.size > 0
+
+  io.update(path, contents => better_of(contents, attempt))
+}
+
+// Returns what the file should hold. It fails if what's there now isn't a ghost.
+fn better_of(contents: [u8]?, attempt: Run) -> List<u8> {
+  claim if succeeds {
+    if contents is some(saved) and not ghost.beats(attempt.deliveries, decode(saved).deliveries) {
+      result == saved
+    } else {
+      json.spells(result, Saved { moves: attempt.moves })
+    }
+  }
+
+  if contents is some(saved) and not ghost.is_record(attempt, decode(saved)) { return copy saved }
+  json.encode(Saved { moves: attempt.moves }).into_bytes()
 }

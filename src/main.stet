@@ -19,6 +19,9 @@ data Options {
 
 Options is cli.Cli { ghost as "--ghost FILE" }
 
+// Nothing else writes a file, so nothing else can replace the best run.
+claim never uses files except [files.read, io.make_private_folders, ghost_file.save_if_best]
+
 // How long the program has to finish after a signal such as SIGTERM.
 const time_to_stop = 5s
 const save_interval = 500ms

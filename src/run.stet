@@ -22,6 +22,14 @@ pub type Run {
   pub readonly deliveries: List<Delivery> = [],
   pub readonly moves: List<Move> = [],
 }
+  // Runs are ranked by this list, so it counts no key twice, and its last delivery is the latest.
+  claim every i, delivery in @deliveries {
+    delivery.tick <= @now and every earlier in @deliveries[..i] {
+      earlier.room != delivery.room and earlier.tick < delivery.tick
+    }
+  }
+
+  claim every method { follows_perspective(old @porter.body, @porter.body) }
 
 pub fn Run.new() -> Run {
   start = Body.at(-2000, 0, body.usual_height) else panic("the lobby has room for the porter")
@@ -67,7 +75,6 @@ fn mended(ground: Floors) -> Floors {
 }
 
 pub fn Run.tick(edit self) -> Event? {
-  claim follows_perspective(old @porter.body, @porter.body)
   claim if (old self).is_over() { identical(self, old self) } else { @now == old @now + 1 }
   claim if not (old self).is_over() {
     ground = mended(old @ground)
