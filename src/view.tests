@@ -1,4 +1,5 @@
 // A Session runs the view with no terminal.
+import ./geometry { Rect }
 import ./routes
 
 type Screen { game: App, session: ui.Session, text: Text = "" }
@@ -107,6 +108,77 @@ test "a better run becomes the ghost, and a worse one doesn't" {
   screen.play("r", 0)
   expect screen.game.best == if is_beaten { routes.one_key() } else { best }
   expect screen.game.rival?.run.now == 0
+}
+
+// This is large enough for a pixel to be about 6 cm.
+const wide = (240, 70)
+
+// Draws the hotel, and returns the color of each pixel that no label covers, by (column, row).
+fn pixels_of(game: App) -> Map<(Int, Int), tui.Color> {
+  var frame = Frame(wide), pixels = Map<(Int, Int), tui.Color>()
+  draw_hotel(edit frame, game)
+  for row, runs in frame.runs() {
+    var column = 0
+    for piece in runs {
+      (ink, paper) = (piece.style.color, piece.style.background)
+      for glyph in piece.text.chars {
+        if not piece.style.bold {
+          pixels[(column, 2 * row)] = if glyph == '▀' { ink } else { paper }
+          pixels[(column, 2 * row + 1)] = if glyph == '▄' { ink } else { paper }
+        }
+
+        column += 1
+      }
+    }
+  }
+
+  pixels
+}
+
+// Whether the pixels reach each edge of the outline, to within one pixel, and go no further.
+fn fills(pixels: [(Int, Int)], outline: Rect, game: App) -> Bool {
+  canvas = Picture(wide.0, wide.1, game.camera, scenery.stone)
+  (columns, rows) = (pixels.map(pixel => pixel.0).sorted(), pixels.map(pixel => pixel.1).sorted())
+  not pixels.is_empty()
+    and [
+      columns[0] - canvas.column(outline.left),
+      columns[pixels.size - 1] + 1 - canvas.column(outline.right),
+      rows[0] - canvas.row(outline.top),
+      rows[pixels.size - 1] + 1 - canvas.row(outline.bottom),
+    ].all(error => error.abs() <= 1)
+}
+
+// The player stays where he starts.
+fn watching(best: run.Run?, ticks: Int) -> App {
+  var game = App(best)
+  game.steer(:jump)
+  for _ in 0..ticks { game.advance_to(0s) }
+  game
+}
+
+test "the ghost is painted where it is and at its own size, and so is the player" {
+  // The ghost is in the lobby, in the air over the trolley, and then further down the corridor.
+  ticks = each(10, 32, 48)
+  (alone, racing) = (watching(none, ticks), watching(routes.one_key(), ticks))
+  (without, with_ghost) = (pixels_of(alone), pixels_of(racing))
+  changed =
+    with_ghost.keys().filter(at => without.has(at) and without.get(at) != with_ghost.get(at))
+  rival = racing.rival else panic("there's a best run")
+  expect rival.run.porter.body.x > racing.attempt.porter.body.x + 1500
+  expect fills(changed, rival.run.porter.body.outline(), racing)
+
+  // These are the colors of his coat and cap, and of his shoes.
+  uniform = [terminal_color(0xf83c3c), terminal_color(0xc0c0d0)]
+  player = with_ghost.keys().filter(at => uniform.any(color => with_ghost.get(at) == color))
+  expect fills(player, racing.attempt.porter.body.outline(), racing)
+}
+
+test "the status bar has the player's size, and not the ghost's" {
+  var screen = Screen(best: routes.one_key())
+  screen.play(" ", 60)
+  expect screen.text.contains("1.80 m  72.0 kg")
+  screen.play("rd", 20)
+  expect screen.text.contains("1.65 m  55.7 kg")
 }
 
 test "a ghost that's out of sight is pointed to" {
