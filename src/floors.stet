@@ -128,6 +128,17 @@ pub fn Floors.tick(edit self) {
     if (old @conditions)[i] is :whole { @conditions[i] is :whole }
   }
 
+  // A shelf is back after four seconds, and nothing else ever is.
+  claim every i in 0..count {
+    if (old @conditions)[i] is :broken(ticks) {
+      if layout[i].material is :shelf and ticks >= 119 {
+        @conditions[i] is :whole
+      } else {
+        @conditions[i] is :broken(later) and later == ticks + 1
+      }
+    }
+  }
+
   for index in 0..count {
     :broken(ticks_ago) = @conditions[index] else continue
     is_due = layout[index].material.is_mended and ticks_ago + 1 >= ticks_to_mend

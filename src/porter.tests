@@ -58,7 +58,14 @@ test "a jump that's asked for just before he lands counts, and one in midair doe
 }
 
 test "a fall of over three meters knocks out all but a tiny porter" {
-  (drop, height, is_hurt) = each((5000, 600, false), (3001, 601, true), (3000, 1800, false))
+  (drop, height, is_hurt) = each(
+    (5000, 600, false),
+    (3001, 601, true),
+    (3001, 1800, true),
+    (3001, 4616, true),
+    (3000, 1800, false),
+    (3000, 4616, false),
+  )
   var trial = Trial(-5500, drop, height)
   trial.play([], 60)
   expect trial.porter.body.y == 0 and trial.mishaps.has(:fell_hard) == is_hurt

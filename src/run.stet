@@ -63,6 +63,14 @@ pub fn Run.obey(edit self, command: Command) {
   @porter.obey(command)
 }
 
+spec fn is_at_door(walker: Porter, room: Room) -> Bool {
+  (outline, door) = (walker.body.outline(), room.door())
+  walker.is_standing
+    and outline.bottom == door.bottom
+    and outline.left < door.right
+    and door.left < outline.right
+}
+
 // Returns the floors as the porter will find them in the next tick.
 fn mended(ground: Floors) -> Floors {
   claim every i in 0..floors.count {
@@ -85,6 +93,13 @@ pub fn Run.tick(edit self) -> Event? {
       and porter.falls_spare_the_tiny(old @porter, @porter)
   }
 
+  // A key is delivered exactly when he stands at a door that's waiting for it.
+  claim if not (old self).is_over() {
+    every room: Room {
+      @has_delivered(room) == ((old self).has_delivered(room) or is_at_door(@porter, room))
+    }
+  }
+
   if @is_over() { return none }
   @ground.tick()
   mishap = @porter.tick(edit @ground, @now)
@@ -98,8 +113,8 @@ pub fn Run.tick(edit self) -> Event? {
 fn Run.room_at_hand(self) -> Room? {
   if not @porter.is_standing { return none }
   for room in Room.all {
-    is_at_door = @porter.body.y == room.y and @porter.body.outline().overlaps(room.door())
-    if is_at_door and not @has_delivered(room) { return room }
+    has_arrived = @porter.body.y == room.y and @porter.body.outline().overlaps(room.door())
+    if has_arrived and not @has_delivered(room) { return room }
   }
 
   none

@@ -25,3 +25,20 @@ test "a porter who breaks the shelf at a door delivers nothing" {
   routes.wait(edit attempt, 60)
   expect attempt.has_delivered(:top_shelf) == is_delivered
 }
+
+test "a tall porter can't deliver to a shelf from the carpet below it" {
+  below = Body.at(-3500, 0, 3600) else panic("he doesn't fit there")
+  var attempt = Run { porter: Porter(below), ground: Floors() }
+  routes.wait(edit attempt, 5)
+  expect below.outline().overlaps(Room.top_shelf.door()) and attempt.deliveries == []
+}
+
+test "a shelf that he breaks is back four seconds later" {
+  on_shelf = Body.at(-3400, 650, 1800) else panic("he doesn't fit there")
+  var attempt = Run { porter: Porter(on_shelf), ground: Floors() }
+  expect attempt.tick() == :mishap(:broke(:shelf))
+  routes.wait(edit attempt, 4 * ticks_per_second - 1)
+  expect attempt.ground != Floors()
+  routes.wait(edit attempt, 1)
+  expect attempt.ground == Floors()
+}
