@@ -30,3 +30,19 @@ test "more keys make a record, then less time, and a tie or no keys doesn't" {
   expect not is_record(slow, quick) and not is_record(quick, all)
   expect not is_record(quick, quick) and not is_record(replay([]), none)
 }
+
+// A terminal repeats a key that's held down, so a run can have thousands of moves.
+test "a run in which a key is held down is replayed to its last move" {
+  var attempt = Run()
+  while not attempt.is_over() {
+    for _ in 0..3 {
+      attempt.obey(if attempt.now < 1400 { :jump } else { :right })
+    }
+
+    if 2500 < attempt.porter.body.x < 4000 { attempt.obey(:jump) }
+    _ = attempt.tick()
+  }
+
+  expect attempt.moves.size > 5000 and attempt.has_delivered(:mouse_hole)
+  expect replay(attempt.moves) == attempt
+}

@@ -1,3 +1,6 @@
+import crc
+import random
+import ./hotel
 import ./routes
 
 test "the hints lead to every room within the minute, even with a second lost at each ladder" {
@@ -41,4 +44,30 @@ test "a shelf that he breaks is back four seconds later" {
   expect attempt.ground != Floors()
   routes.wait(edit attempt, 1)
   expect attempt.ground == Floors()
+}
+
+// Presses keys at random for ten seconds, and adds where he is at each tick to the checksum.
+fn flail(start: Body, edit dice: random.Rng, edit checksum: u32) {
+  var attempt = Run { porter: Porter(start), ground: Floors() }
+  for _ in 0..300 {
+    if Command.all.get(dice.below(30)) is some(command) { attempt.obey(command) }
+    _ = attempt.tick()
+    at = attempt.porter.body
+    checksum = crc.crc32(checksum, "{at.x} {at.y} {at.height} {attempt.deliveries.size}\n")
+  }
+}
+
+// Players' ghosts go to places and sizes that the saved ones in ghost_file.tests don't. If this
+// fails, some of those ghosts no longer do what they did.
+test "he moves as he always has, at every size and all over the hotel" {
+  var dice = random.new(1), checksum = u32(0)
+  for height in [25, 110, 450, 601, 899, 1175, 1800, 2726, 4616] {
+    for x in [-15_000, -11_000, -6000, -3400, 3000, 9000, 12_000, 19_000] {
+      for y in [hotel.vault_floor, hotel.cellar_floor, 0, 3300, hotel.duct_floor] {
+        if Body.at(x, y, height) is some(start) { flail(start, edit dice, edit checksum) }
+      }
+    }
+  }
+
+  expect checksum == 2_437_192_912
 }
