@@ -1,6 +1,7 @@
 // These tests run the real main on a fake terminal. Time is simulated, so waiting takes no time.
 import sockets { FakeSignals }
 import system { FakeDisk, FakeEnv, FakeLog, FakeStdin, FakeStdout }
+import tasks
 import unix { FakeTerminal }
 import ./routes
 
@@ -40,18 +41,70 @@ test "it says so if there's no terminal" {
 }
 
 // Delivers the first key, and quits when the minute is up. A tiny screen keeps that quick.
-fn plan_a_run() {
+fn plan_a_run(quit_at: Duration = 63s) {
   run_as_written()
   Terminal.after(100ms, 8, 4)
   Signals.after(100ms, :winch)
   Stdin.after(1s, "d")
   Stdin.after(3s, " ")
-  Stdin.after(63s, "q")
+  Stdin.after(quit_at, "q")
 }
 
 test "a first run is saved" {
   plan_a_run()
   expect main() == 0 and ghost_file.load("ghost.json")?.deliveries.size == 1
+}
+
+test "a saved run is the ghost of the next game" {
+  run_as_written()
+  ghost_file.save_if_best("ghost.json", routes.every_key())
+  Stdin.after(1s, "d")
+  Stdin.after(2s, "q")
+  expect main() == 0 and Stdout.out.contains("40.40")
+}
+
+test "a record is saved while the game is still open, and again if that fails" {
+  plan_a_run(quit_at: 66s)
+  Fs.free_bytes = 0
+  (code, _) = tasks.all(main, () => {
+    _ = tasks.sleep(63s)
+    expect ghost_file.load("ghost.json") is none
+    Fs.free_bytes = 1_000_000
+    _ = tasks.sleep(2s)
+    expect ghost_file.load("ghost.json")?.deliveries.size == 1
+  })
+
+  expect code == 0
+}
+
+test "a record is saved on the way out, if it couldn't be before" {
+  plan_a_run(quit_at: 63_400ms)
+  Fs.free_bytes = 0
+  (code, _) = tasks.all(main, () => {
+    _ = tasks.sleep(63_390ms)
+    expect ghost_file.load("ghost.json") is none
+    Fs.free_bytes = 1_000_000
+  })
+
+  expect code == 0 and ghost_file.load("ghost.json")?.deliveries.size == 1
+}
+
+test "with no --ghost, the run is kept in the state folder" {
+  (name, path) = each(
+    ("XDG_STATE_HOME", "/mine/shrinking-corridor/ghost.json"),
+    ("HOME", "/mine/.local/state/shrinking-corridor/ghost.json"),
+  )
+  plan_a_run()
+  Env.arguments = []
+  Env.vars[name] = "/mine"
+  expect main() == 0 and Fs.files.has(path)
+}
+
+test "a ghost that can't be read isn't taken for a missing one" {
+  ghost_file.save_if_best("ghost.json", routes.every_key())
+  Fs.denied = ["ghost.json"]
+  Stdin.after(1s, "q")
+  expect main() == 1 and Log.lines.any(line => line.contains("can't read the ghost"))
 }
 
 test "a saved run outlasts a worse one" {
