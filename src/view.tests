@@ -1,5 +1,6 @@
 // A Session runs the view with no terminal.
 import ./geometry { Rect }
+import ./ghost
 import ./routes
 
 type Screen { game: App, session: ui.Session, text: Text = "" }
@@ -72,6 +73,14 @@ test "a whole round can be played on the arrow keys" {
 
   screen.play("", 60)
   expect screen.game.attempt == planned and screen.text.contains("Every key delivered in")
+}
+
+test "the letters steer as the arrows do, and any other key does nothing" {
+  var screen = Screen()
+  screen.play("x", 2)
+  expect screen.game.phase == :ready
+  screen.play(each("adws", "ADWS"), 0)
+  expect screen.game.attempt.moves.map(move => move.command) == [:left, :right, :up, :down]
 }
 
 test "a screen of any size can be drawn" {
@@ -173,6 +182,34 @@ test "the ghost is painted where it is and at its own size, and so is the player
   expect fills(player, racing.attempt.porter.body.outline(), racing)
 }
 
+test "the ghost's label is over its head" {
+  racing = watching(routes.one_key(), 32)
+  var frame = Frame(wide)
+  draw_hotel(edit frame, racing)
+  at = (racing.rival else panic("there's a best run")).run.porter.body
+  canvas = Picture(wide.0, wide.1, racing.camera, scenery.stone)
+  line = frame.text().lines()[canvas.row(at.y + at.height) / 2 - 1]
+  expect line.char_list().find('G') == canvas.column(at.x)
+}
+
+test "a shelf that the player breaks is gone from the screen, and one that the ghost breaks isn't" {
+  is_player = each(true, false)
+  onto_shelf: List<run.Move> = [
+    run.Move { tick: 0, command: :jump },
+    run.Move { tick: 9, command: :left },
+  ]
+  var game = App(ghost.replay(if is_player { [] } else { onto_shelf }))
+  game.steer(:jump)
+  for tick in 0..34 {
+    if is_player and tick == 9 { game.steer(:left) }
+    game.advance_to(0s)
+  }
+
+  canvas = Picture(wide.0, wide.1, game.camera, scenery.stone)
+  color = pixels_of(game).get((canvas.column(-3400), canvas.row(650)))
+  expect color is not none and (color == terminal_color(0xe0c090)) != is_player
+}
+
 test "the status bar has the player's size, and not the ghost's" {
   var screen = Screen(best: routes.one_key())
   screen.play(" ", 60)
@@ -192,4 +229,11 @@ test "a run that's abandoned doesn't become the ghost" {
   screen.deliver_first_key()
   screen.play("r", 0)
   expect screen.game.best is none and screen.game.unsaved is none
+}
+
+test "a slower delivery is said to be behind the ghost" {
+  var screen = Screen((80, 10), routes.one_key())
+  screen.play(" ", 30)
+  screen.deliver_first_key()
+  expect screen.text.contains("1.00 s behind the ghost")
 }
