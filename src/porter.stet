@@ -110,6 +110,7 @@ pub fn Porter.tick(edit self, edit ground: Floors, now: Size) -> Mishap? {
   claim follows_perspective(old @body, @body)
   claim floors_break_by_weight(old self, self, old ground, ground)
   claim whole_floors_hold(old self, self, old ground)
+  claim wants_nothing_new(old self, self)
   claim moves_in(drafts.felt_by(old @body, now), old self, self, old ground)
   claim drafts_spare_the_large(old self, self, old ground)
   claim falls_spare_the_tiny(old self, self)

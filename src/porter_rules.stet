@@ -89,6 +89,17 @@ spec fn climbs(before: Body, after: Porter, climb: Climb) -> Bool {
     and (at.y == before.y + dy or not can_fit(at.x, at.y + dy.sign(), at.height))
 }
 
+// Only a key can make him run, turn, jump or take a ladder. Otherwise a push could pass for one of
+// his own efforts.
+pub spec fn wants_nothing_new(before: Porter, after: Porter) -> Bool {
+  after.facing == before.facing
+    and after.jump_request_ticks <= max(before.jump_request_ticks, 0)
+    and (before.is_running or not after.is_running)
+    and if after.activity is :approaching(climb) | :climbing(climb) {
+      before.activity == :approaching(climb) or before.activity == :climbing(climb)
+    }
+}
+
 // Nothing moves him but his own efforts, gravity and `wind`, and nothing stops him but a wall or a
 // whole floor.
 pub spec fn moves_in(wind: Wind, before: Porter, after: Porter, ground: Floors) -> Bool {

@@ -88,6 +88,7 @@ pub fn Run.tick(edit self) -> Event? {
     ground = mended(old @ground)
     porter.floors_break_by_weight(old @porter, @porter, ground, @ground)
       and porter.whole_floors_hold(old @porter, @porter, ground)
+      and porter.wants_nothing_new(old @porter, @porter)
       and porter.moves_in(drafts.felt_by(old @porter.body, old @now), old @porter, @porter, ground)
       and porter.drafts_spare_the_large(old @porter, @porter, ground)
       and porter.falls_spare_the_tiny(old @porter, @porter)
