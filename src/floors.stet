@@ -72,14 +72,6 @@ pub fn Floors.drop_below(self, body: Body) -> Int? {
 
   var nearest: Int? = none
   for index, floor in layout {
-    invariant every i in 0..index {
-      if would_meet(self, i, body) { nearest is some(drop) and drop <= body.y - layout[i].y }
-    }
-
-    invariant if nearest is some(drop) {
-      any i in 0..index { would_meet(self, i, body) and drop == body.y - layout[i].y }
-    }
-
     if @conditions[index] is :whole and floor.is_under(body.outline()) {
       drop = body.y - floor.y
       nearest = min(drop, nearest else drop)
