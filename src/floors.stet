@@ -103,6 +103,11 @@ pub fn Floors.bear(edit self, body: Body) -> Material? {
       == ((old @conditions)[i] is :whole and not is_overloaded(layout[i], body))
   }
 
+  claim every i in 0..count {
+    @conditions[i] == (old @conditions)[i]
+      or ((old @conditions)[i] is :whole and @conditions[i] is :broken(0))
+  }
+
   var broken: Material? = none
   for index in 0..count {
     if @conditions[index] is :whole and layout[index].gives_way(body) {

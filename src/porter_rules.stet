@@ -1,8 +1,8 @@
-// What one tick may do to the porter. `Porter.tick` and `Run.tick` both claim these rules. They're
-// about what a player would see, and not about the flags that the code keeps.
+// What one tick may do to the porter. `Porter.tick` and `Run.tick` both claim these rules.
 part of porter
 
 // A floor breaks only under too much weight. It always does, unless he's passing it on the way up.
+// He changes a floor in no other way.
 pub spec fn floors_break_by_weight(
   before: Porter,
   after: Porter,
@@ -12,10 +12,10 @@ pub spec fn floors_break_by_weight(
   every i in 0..floors.count {
     is_too_heavy = is_overloaded(floors.layout[i], after.body)
     is_on_it = after.is_standing or after.body.y <= before.body.y
-    if now.conditions[i] is :whole {
-      not (is_too_heavy and is_on_it)
+    if now.conditions[i] == was.conditions[i] {
+      not (was.conditions[i] is :whole and is_too_heavy and is_on_it)
     } else {
-      is_too_heavy or was.conditions[i] is not :whole
+      was.conditions[i] is :whole and is_too_heavy and now.conditions[i] is :broken(0)
     }
   }
 }
