@@ -3,6 +3,7 @@
 ## Open questions
 - The spec says that tiny porters survive falls, but not what happens to the others. Here a bad fall knocks the porter out for three seconds, and the run goes on.
 - The spec doesn't say which run is best if the minute runs out. Here more keys beat fewer, then the earlier last delivery wins, and a tie leaves the old ghost.
+- The spec doesn't say what becomes of a saved ghost when the course or the movement changes. Here its moves are played under the new rules, so it may score less than it did. Tests catch such a change, but the file doesn't record one.
 
 ## Rules that must always hold
 1. Walking a stretch of corridor and returning along it gives me back exactly the size I had.
@@ -17,11 +18,10 @@
 - He starts at 1.8 m and 72 kg, and his weight goes with the cube of his height. Larger porters run faster and jump higher.
 - Squeezing takes him down to three fifths of his height and of his speed. It doesn't make him narrower, so a hatch judges him by his width.
 - The corridor won't take him below 25 mm. He stops there, and can walk back.
-- A shelf holds 20 kg, and is mended four seconds after it breaks. The boards over the vault hold 250 kg, and stay broken. He can pass through either from below or from the side.
+- A shelf holds 20 kg, and is mended four seconds after it breaks. The boards over the vault hold 250 kg, and stay broken. He can pass through either from below or from the side, and neither feels his weight while he's going up.
 - A fall of over 3 m knocks out anyone over 60 cm. A floor that gives way, or a ladder that he grabs, breaks the fall.
 - Drafts move anyone under 90 cm, and the smaller he is, the more.
 - A key is delivered when he stands at its door, and the rooms can be taken in any order.
 - The clock starts at the first move, and stops while the game is paused or suspended.
 - Only a run that reaches its last key or the end of the minute, with at least one key, can become the ghost.
 - A ghost file that can't be read is left alone, and the game says so and exits with 1. A failed save is shown and tried again, and exits with 1 if it still fails at the end.
-- A ghost is saved as its moves, so a change to the course or to how he moves changes what an old ghost does.

@@ -21,19 +21,40 @@ It looks best in a true-color terminal of at least 80 by 24. The best run is kep
 | Q | Quit |
 
 ## What's proved
-- Whatever keys you press, if you stay in the corridor and come back to the same place, you're exactly as tall as you were.
-- In the corridor, your height is in proportion to your distance from the vanishing point, to within a millimeter. In a service passage it doesn't change.
-- No part of your outline is ever inside a wall. Growth can stop you, but there's always room to take your last step back.
-- A wall stops you only if your squeezed outline, at the size that you'd have there, would touch it. The only other limits on a step are that you stay between 25 mm and 10 m tall, and within 100 m of the lobby.
-- A shelf or the boards break only when you're on them and over their limit, and you're never left standing on one that you're too heavy for. Working out your weight from your height is only tested.
-- No fall knocks out a porter of 60 cm or less, and one of 90 cm or more feels no draft.
-- One run beats another exactly when it has more keys, or as many with an earlier last one. Starting again never swaps the best run for a worse one.
+These hold for every tick of a run, whatever you press.
+
+**Size**
+- If you stay in the corridor and come back to the same place, you're exactly as tall as you were. You're in it at any level from its carpet to the floor of the duct, even in the lobby or in midair.
+- In the corridor, your height is in proportion to your distance from the vanishing point, to within a millimeter. It doesn't change in the lobby, on the far landing or in a service passage.
+- You weigh 72 kg at 1.8 m, and your weight goes with the cube of your height.
+
+**Walls and openings**
+- No part of your outline is ever inside a wall. You pass only where your squeezed outline fits, at the size that you'd have there, at every millimeter of the way.
+- A wall stops you only where that outline would touch it. The only other limits are that you stay between 25 mm and 10 m tall, and within 100 m of the lobby.
+- Growth can stop you, but there's always room to go straight back the way you came.
+
+**Floors**
+- A shelf breaks only when your feet are on it and you weigh over 20 kg, and the boards over 250 kg. They always do then, whether you're running or not, unless you went up in that tick and didn't land.
+- You never drop through a whole floor, except through a trapdoor on a ladder that you've taken. A broken floor doesn't hold you up.
+- A shelf is back after four seconds, and the boards never are.
+
+**Falls and drafts**
+- No fall knocks out a porter of 60 cm or less.
+- Only your own running, jumping and climbing, gravity and the drafts move you. At 90 cm or more, you move just as you would in still air.
+
+**Keys and the ghost**
+- A key is delivered exactly when you stand at a door that's waiting for it, and never counts twice.
+- A ghost that's given a run's moves is the same as that run after each move and each tick. The one that you race has the best run's moves, and keeps time with you.
+- One run beats another exactly when it has more keys, or as many with an earlier last one. Nothing swaps the best run for a worse one, and starting again after a record makes it the best.
+- Only a finished run with at least one key is saved, and nothing else writes a file. A save keeps what's in the file unless the new run beats it, and otherwise writes exactly the new run's moves. Reading and writing the file, and replaying it to find its score, are only tested.
 
 ## What's only tested
-- Running, jumping, climbing, landing on shelves and being blown about.
-- The hints lead to all five rooms with time to spare, and only a large porter clears the gap.
-- The ghost repeats its run tick for tick.
-- The saved run survives worse runs, other games that save at the same time, crashes and a failing disk.
-- The keys, the clock and the screen.
+- The course itself, and how fast he runs, jumps, falls and climbs, and how hard the drafts blow. The proofs take those as they're written. The hints lead to all five rooms with time to spare, and only a large porter clears the gap.
+- What each key asks of him, that a jump he asks for happens, and that he's counted as standing once he has landed.
+- That a long fall does knock out a larger porter.
+- That a ghost's tick makes all the moves that are due, and that loading one plays it to its end.
+- That old ghosts still do what they did. Two saved runs in src/old_ghosts are replayed tick for tick, and so is random play at nine sizes all over the hotel.
+- That a record does get saved, and is raced in the next game. The file survives other games that save at the same time, crashes and a failing disk.
+- The clock and the screen, including where the player, the ghost and the floors are painted.
 
-Arithmetic and indexes that aren't proved safe are checked at run time.
+The proofs say nothing about a call that panics. Arithmetic and indexes that aren't proved safe are checked at run time.
