@@ -34,7 +34,9 @@ test "a file that isn't a ghost is refused, and left alone" {
 const quick_run = routes.one_key()
 
 test "a crash or a failing disk leaves the old ghost or the new one" {
-  slow = `{"moves":[{"tick":5,"command":"right"},{"tick":28,"command":"jump"}]}`
+  // The old ghost stops at its door, which makes it cheaper to replay in each simulated run.
+  slow = `{"moves":[{"tick":5,"command":"right"},{"tick":28,"command":"jump"},`
+    + `{"tick":170,"command":"down"}]}`
   quick = `{"moves":[{"tick":0,"command":"right"},{"tick":23,"command":"jump"}]}`
   io.save("ghost.json", slow)
   simulate(() => sim.with_crashes(() => {
