@@ -8,7 +8,7 @@ pub fn wait(edit attempt: Run, ticks: Int) {
   for _ in 0..ticks { _ = attempt.tick() }
 }
 
-fn go(edit attempt: Run, command: Command, until: fn(Body) -> Bool) {
+pub fn go(edit attempt: Run, command: Command, until: fn(Body) -> Bool) {
   attempt.obey(command)
   while not attempt.is_over() and not until(attempt.porter.body) { _ = attempt.tick() }
 }

@@ -46,6 +46,22 @@ test "a shelf that he breaks is back four seconds later" {
   expect attempt.ground == Floors()
 }
 
+test "a step along the cellar doesn't change the size that he gets back to the lobby with" {
+  var attempt = Run()
+  routes.go(edit attempt, :right, at => at.x > 2500)
+  routes.go(edit attempt, :jump, at => at.x > 18_500)
+  routes.go(edit attempt, :up, at => at.y == hotel.duct_floor)
+  routes.go(edit attempt, :left, at => at.x < -4300 and at.y == 0)
+  expect attempt.porter.body.height == 450
+
+  routes.go(edit attempt, :right, at => at.x > 18_500)
+  routes.go(edit attempt, :down, at => at.y == hotel.cellar_floor)
+  routes.go(edit attempt, :left, at => at.x < 18_900)
+  routes.go(edit attempt, :up, at => at.y == 0)
+  routes.go(edit attempt, :left, at => at.x < 0)
+  expect attempt.porter.body.height == 450
+}
+
 // Presses keys at random for ten seconds, and adds where he is at each tick to the checksum.
 fn flail(start: Body, edit dice: random.Rng, edit checksum: u32) {
   var attempt = Run { porter: Porter(start), ground: Floors() }
