@@ -1,3 +1,5 @@
+import ./ladders
+
 const above_crates = hotel.cellar_floor + 300
 
 type Stretch = Int where -5000 <= it <= 5000
@@ -35,6 +37,42 @@ test "going out by the cellar and back by the corridor doubles him" {
   expect body.move_up(above_crates) and body.move_across(13_300)
   expect body.move_up(600 - above_crates) and body.move_across(-13_300)
   expect body.height == 3600
+}
+
+type Way = corridor | cellar | duct
+
+// Takes him across to `x`, and returns whether he fits all the way. He starts and ends in the
+// corridor, high enough to clear the trolley.
+fn travel(edit body: Body, way: Way, x: Int) -> Bool {
+  level = match way {
+    :corridor => 600
+    :cellar => above_crates
+    :duct => hotel.duct_floor
+  }
+
+  body.move_up(level - body.y) and body.move_across(x - body.x) and body.move_up(600 - level)
+}
+
+test "after any tour of the ladders, only the corridor has changed his size" (
+  legs: List<(Way, u8)>,
+) {
+  var body = body_at(-1300, 600, usual_height)
+
+  // His exact height is the fraction `top / bottom`.
+  var top = usual_height, bottom = 1
+  for (way, choice) in legs {
+    x = ladders.layout[choice % ladders.layout.size].x
+    var moved = copy body
+    if not travel(edit moved, way, x) { continue }
+    if way is :corridor {
+      (top, bottom) = (top * hotel.distance_at(x), bottom * hotel.distance_at(body.x))
+      common = top.gcd(bottom)
+      (top, bottom) = (top / common, bottom / common)
+    }
+
+    body = moved
+    expect body.height == top / bottom
+  }
 }
 
 test "the mouse hole admits him upright, squeezing or not at all" {
