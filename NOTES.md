@@ -6,7 +6,7 @@
 - The spec doesn't say what becomes of a saved ghost when the course or the movement changes. Here its moves are played under the new rules, so it may score less than it did. Tests catch such a change, but the file doesn't record one.
 
 ## Rules that must always hold
-1. Walking a stretch of corridor and returning along it gives me back exactly the size I had.
+1. Walking a stretch of corridor and returning along it gives me back exactly the size I had, even if I use a service passage in between.
 2. The corridor shrinks me just as it shrinks itself, and a service passage never changes my size.
 3. I'm never inside a wall, however I grow.
 4. An opening lets me through exactly when my outline, as it is now, fits.

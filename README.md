@@ -25,7 +25,8 @@ These hold for every tick of a run, whatever you press.
 
 **Size**
 - If you stay in the corridor and come back to the same place, you're exactly as tall as you were. You're in it at any level from its carpet to the floor of the duct, even in the lobby or in midair.
-- In the corridor, your height is in proportion to your distance from the vanishing point, to within a millimeter. It doesn't change in the lobby, on the far landing or in a service passage.
+- In the corridor, your height is in proportion to your distance from the vanishing point, to within a millimeter. It doesn't change in the lobby or on the far landing.
+- A service passage keeps your height, to the micrometer. That no rounding builds up over several loops is only tested.
 - You weigh 72 kg at 1.8 m, and your weight goes with the cube of your height.
 
 **Walls and openings**

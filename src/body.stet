@@ -23,10 +23,15 @@ pub type Step = Int where -max_step <= it <= max_step
 pub type Posture = upright | squeezing
 
 // His height at one distance from the vanishing point. Each height in the corridor is worked out
-// afresh from this, so rounding can't build up as he walks.
-pub data Gauge { height: Height, distance: Distance }
+// afresh from this, so rounding can't build up as he walks. Each ladder is at a whole, a half or a
+// quarter of the lobby's scale, so micrometers carry his exact height from one to another.
+pub data Gauge { micrometers: Micrometers, distance: Distance }
 
-pub fn Gauge.height_at(self, x: Int) -> Int { @height * hotel.distance_at(x) / @distance }
+type Micrometers = Int where 1000 * min_height <= it < 1000 * (max_height + 1)
+
+fn Gauge.micrometers_at(self, x: Int) -> Int { @micrometers * hotel.distance_at(x) / @distance }
+
+pub fn Gauge.height_at(self, x: Int) -> Int { @micrometers_at(x) / 1000 }
 
 // (x, y) is the point between his feet. `height` is how tall he is when he's upright.
 pub type Body {
@@ -78,7 +83,7 @@ pub fn Body.at(x: Int, y: Int, height: Height) -> Body? {
   claim (result is not none) == can_fit(x, y, height)
   claim if result is some(body) { body.x == x and body.y == y and body.height == height }
 
-  fitted(x, y, Gauge { height, distance: hotel.distance_at(x) })
+  fitted(x, y, Gauge { micrometers: 1000 * height, distance: hotel.distance_at(x) })
 }
 
 pub fn Body.outline(self) -> Rect { outline_of(@x, @y, @height, @posture) }
@@ -91,6 +96,8 @@ pub fn Body.is_in_corridor(self) -> Bool {
   hotel.is_corridor_level(@y)
 }
 
+fn Body.micrometers(self) -> Micrometers { @gauge.micrometers_at(@x) }
+
 pub fn Body.milligrams(self) -> Int {
   // Weight goes with the cube of height, and is 72 kg at 1.8 m.
   claim result == 72_000_000 * @height * @height * @height / (1800 * 1800 * 1800)
@@ -99,9 +106,13 @@ pub fn Body.milligrams(self) -> Int {
 }
 
 // What moving sideways may do to his size: the corridor keeps him in proportion to itself, and a
-// service passage keeps him as he is.
+// service passage keeps him as he is, to the micrometer.
 pub spec fn follows_perspective(before: Body, after: Body) -> Bool {
-  if before.is_in_corridor() { after.gauge == before.gauge } else { after.height == before.height }
+  if before.is_in_corridor() {
+    after.gauge == before.gauge
+  } else {
+    after.height == before.height and after.micrometers() == before.micrometers()
+  }
 }
 
 // How tall he'd be if he went straight across to `x`.
@@ -130,13 +141,13 @@ pub fn Body.step(edit self, dx: Step) -> Bool {
   claim if result { @x == old @x + dx and @y == old @y } else { self == old self }
   claim follows_perspective(old self, self)
 
-  moved = if @is_in_corridor() {
-    fitted(@x + dx, @y, @gauge)
+  gauge = if @is_in_corridor() {
+    @gauge
   } else {
-    Body.at(@x + dx, @y, @height)
+    Gauge { micrometers: @micrometers(), distance: hotel.distance_at(@x + dx) }
   }
 
-  self = moved else return false
+  self = fitted(@x + dx, @y, gauge) else return false
   true
 }
 
@@ -243,18 +254,21 @@ pub proof fn he_shrinks_as_the_corridor_does(near: Body, far: Body) {
   claim (far.height - 1) * near_distance < near.height * far_distance
   claim near.height * far_distance < (far.height + 1) * near_distance
 
-  rounding_keeps_ratio(near.gauge.height, near.gauge.distance, near_distance, far_distance)
-  rounding_keeps_ratio(near.gauge.height, near.gauge.distance, far_distance, near_distance)
+  rounding_keeps_ratio(near.gauge.micrometers, near.gauge.distance, near_distance, far_distance)
+  rounding_keeps_ratio(near.gauge.micrometers, near.gauge.distance, far_distance, near_distance)
 }
 
-proof fn rounding_keeps_ratio(height: Int, distance: Int, here: Int, there: Int) {
-  require height > 0, distance > 0, here > 0, there > 0
+proof fn rounding_keeps_ratio(micrometers: Int, distance: Int, here: Int, there: Int) {
+  require micrometers > 0, distance > 0, here > 0, there > 0
 
-  spec height_here = height * here / distance
-  spec height_there = height * there / distance
+  spec height_here = micrometers * here / distance / 1000
+  spec height_there = micrometers * there / distance / 1000
   claim height_here * there < (height_there + 1) * here
 
-  prove height_here * distance * there <= height * here * there
+  prove 1000 * height_here * distance <= micrometers * here
+  prove 1000 * height_here * distance * there <= micrometers * here * there
+  prove micrometers * there < 1000 * (height_there + 1) * distance
+  prove micrometers * there * here < 1000 * (height_there + 1) * distance * here
 }
 
 // Growth can stop him, but it can't trap him.

@@ -85,5 +85,5 @@ test "he moves as he always has, at every size and all over the hotel" {
     }
   }
 
-  expect checksum == 2_437_192_912
+  expect checksum == 3_953_677_683
 }
