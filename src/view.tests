@@ -62,6 +62,18 @@ test "a late frame catches up, but a long stall doesn't use up the minute" {
   expect screen.game.attempt.now == ticks
 }
 
+test "the clock keeps time on a terminal that can't draw 30 frames a second" {
+  frame_time = each(40ms, 50ms, 60ms, 120ms)
+  var screen = Screen((20, 6))
+  screen.play(" ", 0)
+  for _ in 0..6s / frame_time {
+    screen.session.advance(frame_time)
+    screen.render()
+  }
+
+  expect screen.game.attempt.now == 6 * run.ticks_per_second
+}
+
 test "a whole round can be played on the arrow keys" {
   set_time_limit(120s)
   planned = routes.every_key()
