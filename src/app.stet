@@ -93,6 +93,25 @@ pub fn App.advance_to(edit self, elapsed: Duration) {
   for _ in 0..due.clamp(1, max_ticks_per_frame) { @tick() }
 }
 
+// However the frames fall, the run's clock stays within a tick of real time until the run is over,
+// as long as none takes more than six ticks. `frames` has the time at which each is drawn.
+pub fn the_clock_keeps_time(start: App, frames: [Duration]) -> Bool {
+  require start.phase is :running, start.last_frame >= 0s
+
+  claim result
+
+  var game = copy start, now = start.last_frame
+  for frame in frames {
+    if not (0 <= frame.micros() - now.micros() <= 6 * tick_time.micros()) { return true }
+    game.advance_to(frame)
+    now = frame
+  }
+
+  tick = tick_time.micros()
+  lead = (game.attempt.now - start.attempt.now) * tick - (now.micros() - start.last_frame.micros())
+  lead < tick and (game.phase is :over or lead > -tick)
+}
+
 fn App.tick(edit self) {
   if @phase is not :running { return @camera.glide_toward(camera.whole_hotel) }
 
