@@ -22,6 +22,6 @@
 - A fall of over 3 m knocks out anyone over 60 cm. A floor that gives way, or a ladder that he grabs, breaks the fall.
 - Drafts move anyone under 90 cm, and the smaller he is, the more.
 - A key is delivered when he stands at its door, and the rooms can be taken in any order.
-- The clock starts at the first move, and stops while the game is paused or suspended.
+- The clock starts at the first move, and stops while the game is paused or suspended. A frame that takes over a fifth of a second counts as only that, so a stall doesn't use up the minute.
 - Only a run that reaches its last key or the end of the minute, with at least one key, can become the ghost.
 - A ghost file that can't be read is left alone, and the game says so and exits with 1. A failed save is shown and tried again, and exits with 1 if it still fails at the end.

@@ -49,6 +49,9 @@ These hold for every tick of a run, whatever you press.
 - One run beats another exactly when it has more keys, or as many with an earlier last one. Nothing swaps the best run for a worse one, and starting again after a record makes it the best.
 - Only a finished run with at least one key is saved, and nothing else writes a file. A save keeps what's in the file unless the new run beats it, and otherwise writes exactly the new run's moves. Reading and writing the file, and replaying it to find its score, are only tested.
 
+**The clock**
+- It stays within a thirtieth of a second of real time, as long as the terminal draws five frames a second. It doesn't run before your first move or during a pause.
+
 ## What's only tested
 - The course itself, and how fast he runs, jumps, falls and climbs, and how hard the drafts blow. The proofs take those as they're written. The hints lead to all five rooms with time to spare, and only a large porter clears the gap.
 - What each key asks of him, that a jump he asks for happens, and that he's counted as standing once he has landed.
@@ -56,6 +59,7 @@ These hold for every tick of a run, whatever you press.
 - That a ghost's tick makes all the moves that are due, and that loading one plays it to its end.
 - That old ghosts still do what they did. Two saved runs in src/old_ghosts are replayed tick for tick, and so is random play at nine sizes all over the hotel.
 - That a record does get saved, and is raced in the next game. The file survives other games that save at the same time, crashes and a failing disk.
-- The clock and the screen, including where the player, the ghost and the floors are painted.
+- That the clock is told the time at each frame.
+- The screen, including where the player, the ghost and the floors are painted.
 
 The proofs say nothing about a call that panics. Arithmetic and indexes that aren't proved safe are checked at run time.

@@ -6,8 +6,7 @@ import ./run { Event, Run }
 
 pub const tick_time = 1s / run.ticks_per_second
 
-// A slow terminal doesn't slow the minute down, but a long stall, as from Ctrl-Z, doesn't use it
-// up.
+// A slow terminal doesn't slow the minute down, but a long stall doesn't use it up.
 const max_ticks_per_frame = 6
 
 pub type Phase = ready | running | paused | over
@@ -86,11 +85,33 @@ pub fn App.restart(edit self) {
   (@phase, @attempt, @rival, @news) = (:ready, Run(), ghost_of(@best), none)
 }
 
+// Frames are due on whole ticks, so rounding to the nearest keeps a little jitter from showing.
+fn ticks_in(elapsed: Duration) -> Int {
+  (elapsed.micros() + tick_time.micros() / 2) / tick_time.micros()
+}
+
 // `elapsed` is how long the program has been running.
 pub fn App.advance_to(edit self, elapsed: Duration) {
-  due = (elapsed - @last_frame + tick_time / 2).micros() / tick_time.micros()
+  claim @last_frame == elapsed
+  claim if old @phase is not :running { @phase == old @phase and @attempt == old @attempt }
+  claim if old @phase is :running {
+    ticks = max(0, min(ticks_in(elapsed) - ticks_in(old @last_frame), 6))
+    played = @attempt.now - old @attempt.now
+    (@phase is :running and played == ticks) or (@phase is :over and played <= ticks)
+  }
+
+  due = ticks_in(elapsed) - ticks_in(@last_frame)
   @last_frame = elapsed
-  for _ in 0..due.clamp(1, max_ticks_per_frame) { @tick() }
+  for done in 0..due.clamp(0, max_ticks_per_frame) {
+    invariant @last_frame == elapsed
+    invariant if old @phase is not :running { @phase == old @phase and @attempt == old @attempt }
+    invariant if old @phase is :running {
+      played = @attempt.now - old @attempt.now
+      (@phase is :running and played == done) or (@phase is :over and played <= done)
+    }
+
+    @tick()
+  }
 }
 
 // However the frames fall, the run's clock stays within a tick of real time until the run is over,
@@ -102,6 +123,13 @@ pub fn the_clock_keeps_time(start: App, frames: [Duration]) -> Bool {
 
   var game = copy start, now = start.last_frame
   for frame in frames {
+    invariant game.last_frame == now and now >= 0s
+    invariant {
+      ticks = ticks_in(now) - ticks_in(start.last_frame)
+      played = game.attempt.now - start.attempt.now
+      (game.phase is :running and played == ticks) or (game.phase is :over and played <= ticks)
+    }
+
     if not (0 <= frame.micros() - now.micros() <= 6 * tick_time.micros()) { return true }
     game.advance_to(frame)
     now = frame

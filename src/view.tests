@@ -108,7 +108,7 @@ fn Screen.deliver_first_key(edit self) {
 
 // Only the last frame is drawn, to keep the tests quick.
 fn Screen.run_out_the_clock(edit self) {
-  while @game.phase is :running { @game.advance_to(0s) }
+  while @game.phase is :running { @game.advance_to((@game.attempt.now + 1) * app.tick_time) }
   @render()
 }
 
@@ -173,7 +173,7 @@ fn fills(pixels: [(Int, Int)], outline: Rect, game: App) -> Bool {
 fn watching(best: run.Run?, ticks: Int) -> App {
   var game = App(best)
   game.steer(:jump)
-  for _ in 0..ticks { game.advance_to(0s) }
+  for tick in 1..=ticks { game.advance_to(tick * app.tick_time) }
   game
 }
 
@@ -214,7 +214,7 @@ test "a shelf that the player breaks is gone from the screen, and one that the g
   game.steer(:jump)
   for tick in 0..34 {
     if is_player and tick == 9 { game.steer(:left) }
-    game.advance_to(0s)
+    game.advance_to((tick + 1) * app.tick_time)
   }
 
   canvas = Picture(wide.0, wide.1, game.camera, scenery.stone)
