@@ -42,6 +42,7 @@ These hold for every tick of a run, whatever you press.
 **Falls and drafts**
 - No fall knocks out a porter of 60 cm or less.
 - Only your own running, jumping and climbing, gravity and the drafts move you. At 90 cm or more, you move just as you would in still air.
+- At 60 cm or less, any draft that you're in pushes you its way. Outside the drafts, the air is still.
 
 **Keys and the ghost**
 - A key is delivered exactly when you stand at a door that's waiting for it, and never counts twice.

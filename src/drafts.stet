@@ -27,6 +27,17 @@ pub fn Draft.wind(self, tick: Size) -> Wind {
 pub fn felt_by(body: Body, tick: Size) -> Wind {
   claim if body.height >= 900 { result.across == 0 and result.up == 0 }
 
+  // A tiny porter is pushed the way that a draft blows, and nobody is pushed outside one.
+  claim every draft: Draft {
+    if body.height <= 600 and draft.area.has(body.x, body.y) {
+      result != Wind {}
+        and result.across.sign() == draft.wind(tick).across.sign()
+        and result.up.sign() == draft.wind(tick).up.sign()
+    }
+  }
+
+  claim result == Wind {} or any draft: Draft { draft.area.has(body.x, body.y) }
+
   exposure = max(steady_height - body.height, 0)
   draft = Draft.all.first_where(each => each.area.has(body.x, body.y)) else return Wind {}
   wind = draft.wind(tick)
