@@ -45,7 +45,7 @@ These hold for every tick of a run, whatever you press.
 - At 60 cm or less, any draft that you're in pushes you its way. Outside the drafts, the air is still.
 
 **Keys and the ghost**
-- A key is delivered exactly when you stand at a door that's waiting for it, and never counts twice.
+- A key is delivered exactly when you stand at a door that's waiting for it, and never counts twice. You can't stand on a shelf that has just broken.
 - A ghost that's given a run's moves is the same as that run after each move and each tick. The one that you race has the best run's moves, and keeps time with you.
 - One run beats another exactly when it has more keys, or as many with an earlier last one. Nothing swaps the best run for a worse one, and starting again after a record makes it the best.
 - Only a finished run with at least one key is saved, and nothing else writes a file. A save keeps what's in the file unless the new run beats it, and otherwise writes exactly the new run's moves. Reading and writing the file, and replaying it to find its score, are only tested.

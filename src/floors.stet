@@ -108,6 +108,8 @@ pub fn Floors.bear(edit self, body: Body) -> Material? {
       or ((old @conditions)[i] is :whole and @conditions[i] is :broken(0))
   }
 
+  claim if result is none { @conditions == old @conditions }
+
   var broken: Material? = none
   for index in 0..count {
     if @conditions[index] is :whole and layout[index].gives_way(body) {

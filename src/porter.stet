@@ -114,7 +114,7 @@ pub fn Porter.tick(edit self, edit ground: Floors, now: Size) -> Mishap? {
   claim moves_in(drafts.felt_by(old @body, now), old self, self, old ground)
   claim drafts_spare_the_large(old self, self, old ground)
   claim falls_spare_the_tiny(old self, self)
-  claim if @is_standing { is_held_up(@body, old ground) }
+  claim if @is_standing { is_held_up(@body, ground) }
 
   var stride = 0
   match @activity {

@@ -56,7 +56,7 @@ spec fn goes_up_at_most(before: Body, after: Body, dy: Int) -> Bool {
     }
 }
 
-spec fn is_held_up(at: Body, ground: Floors) -> Bool {
+pub spec fn is_held_up(at: Body, ground: Floors) -> Bool {
   not can_fit(at.x, at.y - 1, at.height) or any i in 0..floors.count {
     floors.would_meet(ground, i, at) and floors.layout[i].y == at.y
   }

@@ -92,6 +92,7 @@ pub fn Run.tick(edit self) -> Event? {
       and porter.moves_in(drafts.felt_by(old @porter.body, old @now), old @porter, @porter, ground)
       and porter.drafts_spare_the_large(old @porter, @porter, ground)
       and porter.falls_spare_the_tiny(old @porter, @porter)
+      and if @porter.is_standing { porter.is_held_up(@porter.body, @ground) }
   }
 
   // A key is delivered exactly when he stands at a door that's waiting for it.
