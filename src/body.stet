@@ -266,9 +266,6 @@ proof fn rounding_keeps_ratio(micrometers: Int, distance: Int, here: Int, there:
   claim height_here * there < (height_there + 1) * here
 
   prove 1000 * height_here * distance <= micrometers * here
-  prove 1000 * height_here * distance * there <= micrometers * here * there
-  prove micrometers * there < 1000 * (height_there + 1) * distance
-  prove micrometers * there * here < 1000 * (height_there + 1) * distance * here
 }
 
 // Growth can stop him, but it can't trap him.
