@@ -51,7 +51,7 @@ These hold for every tick of a run, whatever you press.
 - Only a finished run with at least one key is saved, and nothing else writes a file. A save keeps what's in the file unless the new run beats it, and otherwise writes exactly the new run's moves. Reading and writing the file, and replaying it to find its score, are only tested.
 
 **The clock**
-- It stays within a thirtieth of a second of real time, as long as the terminal draws five frames a second. It doesn't run before your first move or during a pause.
+- While you play, it stays within a thirtieth of a second of real time, as long as each frame takes under a fifth of a second. It stands still while the game is waiting or paused.
 
 ## What's only tested
 - The course itself, and how fast he runs, jumps, falls and climbs, and how hard the drafts blow. The proofs take those as they're written. The hints lead to all five rooms with time to spare, and only a large porter clears the gap.
@@ -60,7 +60,7 @@ These hold for every tick of a run, whatever you press.
 - That a ghost's tick makes all the moves that are due, and that loading one plays it to its end.
 - That old ghosts still do what they did. Two saved runs in src/old_ghosts are replayed tick for tick, and so is random play at nine sizes all over the hotel.
 - That a record does get saved, and is raced in the next game. The file survives other games that save at the same time, crashes and a failing disk.
-- That the clock is told the time at each frame.
+- That the clock is told the time at each frame, and which keys start and pause it.
 - The screen, including where the player, the ghost and the floors are painted.
 
 The proofs say nothing about a call that panics. Arithmetic and indexes that aren't proved safe are checked at run time.
