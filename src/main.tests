@@ -125,3 +125,20 @@ test "a file that isn't a ghost is named, and left alone" {
   expect main() == 1 and Fs.files["ghost.json"] == "shopping list"
   expect Log.lines.any(line => line.contains("ghost.json") and line.contains("isn't a ghost"))
 }
+
+test "it won't start if the ghost's folder doesn't exist, and makes nothing" {
+  run_as_written()
+  Env.arguments = ["--ghost", "nowhere/best.json"]
+  Stdin.after(1s, "q")
+  expect main() == 1 and Log.lines.any(line => line.contains("nowhere"))
+  expect Stdout.out.is_empty() and Terminal.mode is :normal and io.list_names(".") == []
+}
+
+test "a missing file in a folder that exists is a first game" {
+  run_as_written()
+  Env.arguments = ["--ghost", "best.json"]
+  Stdin.after(1s, "d")
+  Stdin.after(2s, "q")
+  expect main() == 0 and Stdout.out.contains("60.00") and not Stdout.out.contains("best:")
+  expect io.list_names(".") == []
+}
