@@ -1,4 +1,5 @@
 // These tests run the real main on a fake terminal. Time is simulated, so waiting takes no time.
+import file_details
 import sockets { FakeSignals }
 import system { FakeDisk, FakeEnv, FakeLog, FakeStdin, FakeStdout }
 import tasks
@@ -141,4 +142,34 @@ test "a missing file in a folder that exists is a first game" {
   Stdin.after(2s, "q")
   expect main() == 0 and Stdout.out.contains("60.00") and not Stdout.out.contains("best:")
   expect io.list_names(".") == []
+}
+
+test "on a sound disk, the game starts exactly when a record could be saved where it's told" {
+  run_as_written()
+  io.make_folders("games/old")
+  io.save("list.txt", "tea")
+  file_details.make_symlink("games", "shortcut")
+  file_details.make_symlink("gone", "dead_end")
+  folder = each(
+    "",
+    "/here/",
+    "/nowhere/",
+    "games/",
+    "gmaes/",
+    "shortcut/",
+    "dead_end/",
+    "list.txt/",
+  ) + each("", "old/", "new/", "./", "../")
+  Env.arguments = ["--ghost", folder + each("best.json", "bests/")]
+  Stdin.after(10ms, "q")
+  code = main()
+
+  can_save = {
+    io.save("{Env.args()[1]}", "a record")
+    true
+  } catch _ {
+    false
+  }
+
+  expect code == (if can_save { 0 } else { 1 }) and Stdout.out.is_empty() != can_save
 }
