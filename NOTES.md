@@ -1,7 +1,7 @@
 # Notes
 
 ## Open questions
-- If the folder that `--ghost` names doesn't exist, the player finds out only when a record can't be saved. The game could make the folder, or refuse to start.
+None.
 
 ## Rules that must always hold
 1. Walking a stretch of corridor and returning along it gives me back exactly the size I had, even if I use a service passage in between.
@@ -25,4 +25,5 @@
 - The clock starts at the first move, and stops while the game is paused or suspended. A frame that takes over a fifth of a second counts as only that, so a stall doesn't use up the minute.
 - The best run has the most keys, and then the earliest last delivery. A tie keeps the old ghost.
 - Only a run that reaches its last key or the end of the minute, with at least one key, can become the ghost.
+- If the folder that `--ghost` names doesn't exist, the game names it on standard error, makes nothing and exits with 1. A missing file in a folder that exists is a first game. Any other reason that a save would fail, such as a read-only folder or a file that's a link into a missing one, shows only when a record is saved.
 - A ghost file that can't be read is left alone, and the game says so and exits with 1. A failed save is shown and tried again, and exits with 1 if it still fails at the end.

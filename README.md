@@ -8,7 +8,7 @@ Giants leap the gap and crash through floors. Tiny porters squeeze into the mous
     tmp/main
     tmp/main --ghost mine.json
 
-It looks best in a true-color terminal of at least 80 by 24. The best run is kept in the file that `--ghost` names, or else in shrinking-corridor/ghost.json under `$XDG_STATE_HOME` or ~/.local/state.
+It looks best in a true-color terminal of at least 80 by 24. The best run is kept in the file that `--ghost` names, or else in shrinking-corridor/ghost.json under `$XDG_STATE_HOME` or ~/.local/state. If you name a file in a folder that doesn't exist, the game says so and won't start.
 
 | Key | What it does |
 |-|-|

@@ -3,6 +3,7 @@
 import io
 import json { Json }
 import settings
+import unix { FileInfo }
 import ./ghost
 import ./run { Move, Run }
 
@@ -20,9 +21,22 @@ pub fn usual_path() -> Path {
 
 fn decode(contents: [u8]) -> Run { ghost.replay(json.decode_saved<Saved>(contents).moves) }
 
+pub data MissingFolder { name: Text }
+
+// Returns none for a first game, which has no file yet, but does have a folder to save one in.
 pub fn load(path: Path) -> Run? {
-  contents = io.read(path) catch io.Error { reason: :missing, .. } { return none }
+  contents = io.read(path) catch io.Error { reason: :missing, .. } {
+    if lacks_folder(path) { fail MissingFolder { name: path.display().cut_last('/').0 } }
+    return none
+  }
+
   decode(contents)
+}
+
+// For a path that leads to nothing. If it ends in a slash, it names the folder itself.
+fn lacks_folder(path: Path) -> Bool {
+  // The limits list the file and not its folder, so `io.exists` would be denied.
+  path.display().ends_with("/") or FileInfo.open_parent(path, :read) is :failed(:missing)
 }
 
 // Another game may have saved a better run since this one began, and then that one stays.

@@ -58,6 +58,8 @@ fn main() -> u8 {
     return match e {
       io.Error(reason) => io.report(1, "corridor: can't read the ghost: {reason}")
       json.Error(reason) => io.report(1, "corridor: {path.display()} isn't a ghost: {reason}")
+      ghost_file.MissingFolder(folder) =>
+        io.report(1, "corridor: can't keep the ghost in {folder.name}: there's no such folder")
     }
   }
 
