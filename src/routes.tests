@@ -1,4 +1,5 @@
 // Ways round the hotel, steered as a player would steer, for other tests to use.
+import ./app { App }
 import ./body { Body }
 import ./hotel
 import ./porter { Command }
@@ -73,3 +74,32 @@ fn back_to_lobby(edit attempt: Run) {
   go(edit attempt, :left, at => at.x < 7800)
   go(edit attempt, :jump, at => at.x < -600)
 }
+
+// Each command, and the tick at which it's given.
+pub type Script = List<(Int, Command)>
+
+// Plays on until the tick `until`, or the end of the run, and makes each move that's due before it.
+pub fn follow(edit game: App, script: Script, until: Int) {
+  while game.attempt.now < until and game.phase is not :over {
+    for (tick, command) in script {
+      if tick == game.attempt.now { game.steer(command) }
+    }
+
+    if game.phase is not :running { panic("the script doesn't start the clock") }
+    game.advance_to((game.attempt.now + 1) * app.tick_time)
+  }
+}
+
+// This brings him back to the lobby at 3.6 m.
+pub const giants_start: Script = [
+  (0, :down),
+  (19, :right),
+  (29, :jump),
+  (84, :up),
+  (101, :left),
+  (121, :jump),
+]
+
+// The giant breaks the boards, gets back up to the lobby, and falls from there to room 5's door.
+pub const fall_to_the_vault: Script =
+  giants_start + [(174, :down), (200, :right), (200, :jump), (228, :up), (246, :left)]

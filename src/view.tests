@@ -1,6 +1,7 @@
 // A Session runs the view with no terminal.
 import ./geometry { Rect }
 import ./ghost
+import ./hotel
 import ./routes
 
 type Screen { game: App, session: ui.Session, text: Text = "" }
@@ -248,4 +249,37 @@ test "a slower delivery is said to be behind the ghost" {
   screen.play(" ", 30)
   screen.deliver_first_key()
   expect screen.text.contains("1.00 s behind the ghost")
+}
+
+// Only the last frame is drawn, to keep the tests quick.
+fn Screen.follow(edit self, script: routes.Script, until: Int) {
+  routes.follow(edit @game, script, until)
+  @render()
+}
+
+// The message, which is just above the list of keys.
+fn Screen.line(self) -> Str {
+  lines = @text.lines()
+  lines[lines.size - 2].trim()
+}
+
+test "a fall to a door is said to knock him out and deliver its key, for as long as he's down" {
+  var screen = Screen()
+  for tick in [290, 370] {
+    screen.follow(routes.fall_to_the_vault, until: tick)
+    expect screen.line() == "Knocked out! Room 5 has its key at 9.63 s."
+  }
+
+  screen.follow(routes.fall_to_the_vault, until: 380)
+  expect screen.line() == "Room 1: {Room.mouse_hole.hint}"
+}
+
+test "a jump before that fall makes it 8.296 m, and it too knocks him out and delivers the key" {
+  script = routes.fall_to_the_vault + [(249, :jump)]
+  var screen = Screen()
+  screen.follow(script, until: 290)
+  expect screen.game.attempt.porter.fall_start - hotel.vault_floor == 8296
+  screen.follow(script, until: 291)
+  expect screen.game.attempt.porter.activity is :knocked_out(_)
+  expect screen.line() == "Knocked out! Room 5 has its key at 9.70 s."
 }
