@@ -18,6 +18,11 @@ pub fn weight(milligrams: Int) -> Text {
 }
 
 pub fn message(game: App) -> Text {
+  // While the clock runs and he's knocked out, the line says so before anything else.
+  claim if game.phase is :running and game.attempt.porter.activity is :knocked_out(_) {
+    result.starts_with("Knocked out!")
+  }
+
   if game.phase is not :running and game.save_problem is some(problem) {
     return "Your best run isn't saved: {problem}"
   }
