@@ -12,6 +12,7 @@ None.
 6. When I'm tiny no fall hurts me, and when I'm large no draft moves me.
 7. The ghost does just what I did in my best run, and a worse run never replaces it.
 8. A ghost that I've saved always delivers the same keys at the same times. The course and the movement never change, so its file has no record of its rules.
+9. While the clock runs and I'm knocked out, the screen says so.
 
 ## Other rules
 - He starts at 1.8 m and 72 kg, and his weight goes with the cube of his height. Larger porters run faster and jump higher.
@@ -22,6 +23,7 @@ None.
 - A fall of over 3 m knocks out anyone over 60 cm for three seconds, and the run goes on. A floor that gives way, even at its edge, or a ladder that he grabs, breaks the fall.
 - Drafts push anyone under about 90 cm, and the smaller he is, the more. The vent lifts him only under about 42 cm.
 - A key is delivered when he stands at its door, even if he's knocked out there, and the rooms can be taken in any order.
+- While he's knocked out, the bottom line says so in place of any other news. If that fall delivered a key, it also gives the room, the time and the lead over the ghost, within 80 columns.
 - The clock starts at the first move, and stops while the game is paused or suspended. A frame that takes over a fifth of a second counts as only that, so a stall doesn't use up the minute.
 - The best run has the most keys, and then the earliest last delivery. A tie keeps the old ghost.
 - Only a run that reaches its last key or the end of the minute, with at least one key, can become the ghost.

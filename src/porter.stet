@@ -70,6 +70,11 @@ fn is_supported(body: Body, ground: Floors) -> Bool {
 
 fn is_hard_fall(height: Height, drop: Int) -> Bool { height > tiny_height and drop > safe_drop }
 
+// How long ago he was knocked out, if he's still down.
+pub fn Porter.ticks_down(self) -> Int? {
+  if @activity is :knocked_out(ticks_left) { knockout_ticks - ticks_left } else { none }
+}
+
 pub fn Porter.obey(edit self, command: Command) {
   claim @body == old @body and @upward_speed == old @upward_speed
   claim (@activity is :knocked_out(_)) == (old @activity is :knocked_out(_))

@@ -46,11 +46,16 @@ fn verdict(game: App) -> Text {
 
 pub fn room_report(game: App, room: Room) -> Text {
   tick = game.attempt.delivery_time(room) else return room.hint
-  delivered = "Delivered at {seconds(tick)} s"
-  ghost_tick = game.best?.delivery_time(room) else return delivered
-  if tick == ghost_tick { return "{delivered}, level with the ghost" }
+  "Delivered at {timing(game, room, tick)}"
+}
+
+// When a room got its key, and how that compares with the ghost.
+fn timing(game: App, room: Room, tick: Int) -> Text {
+  time = "{seconds(tick)} s"
+  ghost_tick = game.best?.delivery_time(room) else return time
+  if tick == ghost_tick { return "{time}, level with the ghost" }
   side = if tick < ghost_tick { "ahead of" } else { "behind" }
-  "{delivered}, {seconds((tick - ghost_tick).abs())} s {side} the ghost"
+  "{time}, {seconds((tick - ghost_tick).abs())} s {side} the ghost"
 }
 
 pub fn heading(game: App) -> Text {
@@ -62,6 +67,10 @@ pub fn heading(game: App) -> Text {
 }
 
 fn advice(game: App) -> Text {
+  if game.attempt.porter.ticks_down() is some(ticks) {
+    return knockout(game, fell_at: game.attempt.now - ticks)
+  }
+
   match game.recent_event() {
     some(:delivered(room)) => "Room {room.number()} has its key! {room_report(game, room)}."
     some(:mishap(mishap)) => explain(mishap, game.attempt.porter.body)
@@ -71,6 +80,12 @@ fn advice(game: App) -> Text {
       "Room {next.number()}: {next.hint}"
     }
   }
+}
+
+fn knockout(game: App, fell_at: Int) -> Text {
+  key = game.attempt.deliveries.first_where(delivery => delivery.tick == fell_at)
+    else return explain(:fell_hard, game.attempt.porter.body)
+  "Knocked out! Room {key.room.number()} has its key at {timing(game, key.room, key.tick)}."
 }
 
 fn explain(mishap: Mishap, now: Body) -> Text {
