@@ -103,3 +103,11 @@ pub const giants_start: Script = [
 // The giant breaks the boards, gets back up to the lobby, and falls from there to room 5's door.
 pub const fall_to_the_vault: Script =
   giants_start + [(174, :down), (200, :right), (200, :jump), (228, :up), (246, :left)]
+
+// The giant leaps the gap to room 4, turns back, and crashes through the boards to room 5.
+pub const crash_into_the_vault: Script = giants_start + [(168, :jump), (197, :right), (210, :down)]
+
+// He then gets out, shrinks to 1.8 m, comes back by the cellar, and runs off its edge.
+pub const stuck_in_the_vault: Script = crash_into_the_vault
+  + [(240, :right), (245, :jump), (269, :jump), (297, :up), (315, :right), (324, :jump)]
+  + [(362, :down), (381, :left), (426, :jump)]

@@ -283,3 +283,30 @@ test "a jump before that fall makes it 8.296 m, and it too knocks him out and de
   expect screen.game.attempt.porter.activity is :knocked_out(_)
   expect screen.line() == "Knocked out! Room 5 has its key at 9.70 s."
 }
+
+test "a porter who can't jump out of the vault is told so, and his run counts if he waits" {
+  var screen = Screen()
+  screen.follow(routes.stuck_in_the_vault, until: 493)
+  landed = screen.game.attempt.porter
+  expect landed.is_standing and landed.body.y == hotel.vault_floor and landed.body.height == 1800
+
+  // By tick 600 he's running against the wall.
+  for tick in [493, 600, 1799] {
+    screen.follow(routes.stuck_in_the_vault, until: tick)
+    expect screen.line() == "You're too small to get out of the vault. R starts again."
+  }
+
+  screen.run_out_the_clock()
+  expect screen.line().starts_with("Time's up, with 2 of 5 keys delivered. A new best!")
+  expect screen.game.unsaved?.deliveries.map(delivery => (delivery.room, delivery.tick))
+    == [(:balcony, 197), (:vault, 240)]
+}
+
+test "a giant in the vault can get out, so he's given the next hint" {
+  var screen = Screen()
+  screen.follow(routes.crash_into_the_vault, until: 400)
+  giant = screen.game.attempt.porter
+  expect giant.is_standing and giant.body.y == hotel.vault_floor and giant.body.height == 3600
+  expect screen.game.attempt.has_delivered(:vault)
+  expect screen.line() == "Room 1: {Room.mouse_hole.hint}"
+}
