@@ -1,8 +1,9 @@
 // Ways round the hotel, steered as a player would steer, for other tests to use.
 import ./app { App }
 import ./body { Body }
+import ./floors { Floors }
 import ./hotel
-import ./porter { Command }
+import ./porter { Command, Porter }
 import ./run { Run }
 
 pub fn wait(edit attempt: Run, ticks: Int) {
@@ -111,3 +112,17 @@ pub const crash_into_the_vault: Script = giants_start + [(168, :jump), (197, :ri
 pub const stuck_in_the_vault: Script = crash_into_the_vault
   + [(240, :right), (245, :jump), (269, :jump), (297, :up), (315, :right), (324, :jump)]
   + [(362, :down), (381, :left), (426, :jump)]
+
+// Whether he can get his feet up to the cellar's floor. He tries the best way there is, which is to
+// run at the barrels and jump whenever he can, for long enough to get over a knockout first.
+pub fn can_leave_the_vault(start: Porter, floors_now: Floors) -> Bool {
+  var walker = copy start, ground = copy floors_now
+  walker.obey(:right)
+  for now in 0..200 {
+    if walker.body.y >= hotel.cellar_floor { return true }
+    walker.obey(:jump)
+    _ = walker.tick(edit ground, now)
+  }
+
+  false
+}

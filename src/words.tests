@@ -1,3 +1,4 @@
+import ./hotel
 import ./porter { Command }
 import ./routes { Script }
 
@@ -54,4 +55,52 @@ test "the line says that he's knocked out exactly while he is, with any key of t
       expect is_named == (game.attempt.delivery_time(room) == tick)
     }
   })
+}
+
+// The giant breaks the boards but leaves room 5 waiting, and comes back by the cellar at 1.8 m.
+const small_with_the_key: Script = routes.fall_to_the_vault.filter(((tick, _)) => tick < 246)
+  + [(246, :right), (255, :jump), (293, :down), (312, :left), (357, :jump)]
+
+test "the line says that he's stuck exactly when he is and room 5 has its key, but for news" (
+  steps: Steps,
+) {
+  // He's about to drop into the vault: small, small with room 5 still waiting, or a giant.
+  (opening, from) = each<(Script, Int)>(
+    (routes.stuck_in_the_vault, 470),
+    (small_with_the_key, 400),
+    (routes.crash_into_the_vault, 215),
+  )
+  watch(none, opening, from, steps, game => {
+    (line, attempt) = (message(game), game.attempt)
+    is_news = line.contains("Knocked out") or line.contains("has its key")
+    is_stuck = not routes.can_leave_the_vault(attempt.porter, attempt.ground)
+    expect line.contains("too small to get out")
+      == (is_stuck and attempt.has_delivered(:vault) and not is_news)
+  })
+}
+
+test "he isn't said to be stuck while a late jump from the cellar's edge could still save him" {
+  var game = App(none)
+  routes.follow(edit game, routes.stuck_in_the_vault, until: 470)
+  while game.attempt.porter.body.y == hotel.cellar_floor {
+    routes.follow(edit game, [], until: game.attempt.now + 1)
+  }
+
+  dropped_at = game.attempt.now
+  for tick in dropped_at..dropped_at + 30 {
+    expect not message(game).contains("too small")
+    routes.follow(edit game, [(dropped_at, :right), (dropped_at + 2, :jump)], until: tick + 1)
+  }
+
+  expect game.attempt.porter.is_standing and game.attempt.porter.body.y == hotel.cellar_floor
+}
+
+test "a small porter in the vault is told of his key before he's told that he's stuck" {
+  var game = App(none), lines = List<Text>()
+  for tick in 415..600 {
+    routes.follow(edit game, small_with_the_key, until: tick)
+    lines.push_unique(message(game).first_bytes(16))
+  }
+
+  expect lines == ["Room 1: Run to t", "Room 5 has its k", "You're too small"]
 }
