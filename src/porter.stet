@@ -4,6 +4,7 @@ part porter_rules
 import ./body { Body, Height, can_fit, follows_perspective, would_fit_at }
 import ./drafts { Wind }
 import ./floors { Floors, Material, is_overloaded }
+import ./hotel
 import ./ladders { Climb, Way }
 
 const gravity = 22
@@ -73,6 +74,21 @@ fn is_hard_fall(height: Height, drop: Int) -> Bool { height > tiny_height and dr
 // How long ago he was knocked out, if he's still down.
 pub fn Porter.ticks_down(self) -> Int? {
   if @activity is :knocked_out(ticks_left) { knockout_ticks - ticks_left } else { none }
+}
+
+// How much further he goes up, in still air, after a tick in which he rose at `speed`.
+fn coasting_height(speed: Int) -> Int {
+  ticks = max(speed, 0) / gravity
+  ticks * speed - gravity * ticks * (ticks + 1) / 2
+}
+
+// Whether he's in the vault, and can't get back up to the cellar even from the barrels. If he has
+// only just run off the cellar's edge, he may still jump from where he is.
+pub fn Porter.is_stuck(self) -> Bool {
+  peak = @body.y + coasting_height(@upward_speed)
+  takeoff = if @footing_ticks > 0 { max(peak, hotel.barrels.top) } else { hotel.barrels.top }
+  speed = jumping_speed(@body.height)
+  max(peak, takeoff + speed + coasting_height(speed)) < hotel.cellar_floor
 }
 
 pub fn Porter.obey(edit self, command: Command) {

@@ -1,4 +1,4 @@
-import ./hotel
+import ./routes
 
 // A porter in a hotel of his own, and all that has gone wrong for him.
 type Trial { porter: Porter, ground: Floors, now: Size = 0, mishaps: List<Mishap> = [] }
@@ -225,4 +225,15 @@ test "even the smallest porter can jump a crate" {
   expect trial.mishaps == [:blocked]
   trial.play([:jump], 20)
   expect trial.porter.body.x > 15_600
+}
+
+test "at every size, he's stuck in the vault exactly when he can't jump out" {
+  (x, y) = each((-11_000, hotel.vault_floor), (-8000, hotel.barrels.top))
+  for height in body.min_height..=4616 {
+    trial = Trial(x, y, height)
+    expect trial.porter.is_stuck() == (height < 2220)
+    if height % 20 is 0 | 19 {
+      expect trial.porter.is_stuck() != routes.can_leave_the_vault(trial.porter, trial.ground)
+    }
+  }
 }

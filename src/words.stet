@@ -71,8 +71,10 @@ fn advice(game: App) -> Text {
     return knockout(game, fell_at: game.attempt.now - ticks)
   }
 
+  must_restart = game.attempt.porter.is_stuck() and game.attempt.has_delivered(:vault)
   match game.recent_event() {
     some(:delivered(room)) => "Room {room.number()} has its key! {room_report(game, room)}."
+    _ if must_restart => "You're too small to get out of the vault. R starts again."
     some(:mishap(mishap)) => explain(mishap, game.attempt.porter.body)
     none => {
       next = Room.all.first_where(room => not game.attempt.has_delivered(room))
