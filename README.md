@@ -50,6 +50,10 @@ These hold for every tick of a run, whatever you press.
 - One run beats another exactly when it has more keys, or as many with an earlier last one. Nothing swaps the best run for a worse one, and starting again after a record makes it the best.
 - Only a finished run with at least one key is saved, and nothing else writes a file. A save keeps what's in the file unless the new run beats it, and otherwise writes exactly the new run's moves. Reading and writing the file, and replaying it to find its score, are only tested.
 
+**The bottom line**
+- While the clock runs and you're knocked out, it begins with "Knocked out!".
+- If it says that you're too small to get out of the vault, no keys can get your feet as high as the cellar's floor again, short of starting over.
+
 **The clock**
 - While you play, it stays within a thirtieth of a second of real time, as long as each frame takes under a fifth of a second. It stands still while the game is waiting or paused.
 
@@ -61,6 +65,8 @@ These hold for every tick of a run, whatever you press.
 - That old ghosts still do what they did. Two saved runs in src/old_ghosts are replayed tick for tick, and so is random play at nine sizes all over the hotel.
 - That a record does get saved, and is raced in the next game. The file survives other games that save at the same time, crashes and a failing disk.
 - That the clock is told the time at each frame, and which keys start and pause it.
+- That the bottom line does tell you when you're stuck, gives the key of a fall that knocked you out, and fits in 80 columns when it does.
+- That the game won't start if the ghost's folder is missing.
 - The screen, including where the player, the ghost and the floors are painted.
 
 The proofs say nothing about a call that panics. Arithmetic and indexes that aren't proved safe are checked at run time.

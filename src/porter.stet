@@ -15,6 +15,9 @@ const safe_drop = 3000
 const tiny_height = 600
 const knockout_ticks = 90
 
+// This keeps the largest porter's own jump within a safe drop.
+const max_jumping_speed = 340
+
 // A jump still counts if it's asked for this long before he lands, or after he runs off an edge.
 const jump_grace_ticks = 4
 
@@ -46,6 +49,7 @@ pub type Porter {
   footing_ticks: Int = 0,
   jump_request_ticks: Int = 0,
 }
+  claim @upward_speed <= max_jumping_speed
   claim if @activity is :approaching(climb) { ladders.layout.has(climb.ladder) }
   claim if @activity is :climbing(climb) {
     ladders.layout.has(climb.ladder) and climb.ladder.passes_through(@body)
@@ -59,8 +63,7 @@ pub fn Porter.new(body: Body) -> Porter {
 
 fn running_speed(height: Height) -> Int { 80 + height / 15 }
 
-// The limit keeps the largest porter's own jump within a safe drop.
-fn jumping_speed(height: Height) -> Int { min(127 + height / 20, 340) }
+fn jumping_speed(height: Height) -> Int { min(127 + height / 20, max_jumping_speed) }
 
 fn terminal_speed(height: Height) -> Int { 117 + height / 6 }
 
@@ -78,8 +81,16 @@ pub fn Porter.ticks_down(self) -> Int? {
 
 // How much further he goes up, in still air, after a tick in which he rose at `speed`.
 fn coasting_height(speed: Int) -> Int {
+  claim result >= 0 and if speed <= gravity { result == 0 }
+
   ticks = max(speed, 0) / gravity
   ticks * speed - gravity * ticks * (ticks + 1) / 2
+}
+
+proof fn coasting_slows_by_gravity(speed: Int) {
+  claim if gravity < speed <= max_jumping_speed {
+    coasting_height(speed) == speed - gravity + coasting_height(speed - gravity)
+  }
 }
 
 // Whether he's in the vault, and can't get back up to the cellar even from the barrels. If he has
@@ -136,6 +147,9 @@ pub fn Porter.tick(edit self, edit ground: Floors, now: Size) -> Mishap? {
   claim drafts_spare_the_large(old self, self, old ground)
   claim falls_spare_the_tiny(old self, self)
   claim if @is_standing { is_held_up(@body, ground) }
+  claim if (old self).is_stuck() { @is_stuck() }
+
+  proof coasting_slows_by_gravity(@upward_speed)
 
   var stride = 0
   match @activity {
@@ -178,7 +192,7 @@ fn Porter.climb_on(edit self, climb: Climb) -> Mishap? {
 
 // His speed settles to his terminal speed through the air, so air that rises faster lifts him.
 fn Porter.jump_or_fall(edit self, ground: Floors, updraft: Int) {
-  proved require @activity is not :climbing(_)
+  proved require @activity is not :climbing(_), updraft <= max_jumping_speed
 
   if @jump_request_ticks > 0 and @footing_ticks > 0 and @activity is :free {
     @upward_speed = jumping_speed(@body.height)

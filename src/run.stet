@@ -3,6 +3,7 @@
 import ./body { Body, follows_perspective }
 import ./drafts
 import ./floors { Floors }
+import ./hotel
 import ./porter { Command, Mishap, Porter }
 import ./rooms { Room }
 
@@ -95,6 +96,8 @@ pub fn Run.tick(edit self) -> Event? {
       and if @porter.is_standing { porter.is_held_up(@porter.body, @ground) }
   }
 
+  claim if (old @porter).is_stuck() { @porter.is_stuck() }
+
   // A key is delivered exactly when he stands at a door that's waiting for it.
   claim if not (old self).is_over() {
     every room: Room {
@@ -136,4 +139,20 @@ pub fn round_trip_restores_his_size(start: Run, steps: [Command?]) -> Bool {
   }
 
   run.porter.body.x != start.porter.body.x or run.porter.body.height == start.porter.body.height
+}
+
+// For any keys at all: once he counts as stuck, his feet never get as high as the cellar's floor.
+pub fn the_stuck_never_get_out(start: Run, steps: [Command?]) -> Bool {
+  require start.porter.is_stuck()
+
+  claim result
+
+  var run = copy start
+  for step in steps {
+    invariant run.porter.is_stuck()
+
+    if step is some(command) { run.obey(command) } else { _ = run.tick() }
+  }
+
+  run.porter.body.y < hotel.cellar_floor
 }

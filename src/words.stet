@@ -5,6 +5,8 @@ import ./porter { Mishap }
 import ./rooms { Room }
 import ./run
 
+const stuck_message = "You're too small to get out of the vault. R starts again."
+
 pub fn seconds(ticks: Int) -> Text { (F64(ticks) / F64(run.ticks_per_second)).to_fixed(2) }
 
 pub fn height(mm: Int) -> Text {
@@ -22,6 +24,8 @@ pub fn message(game: App) -> Text {
   claim if game.phase is :running and game.attempt.porter.activity is :knocked_out(_) {
     result.starts_with("Knocked out!")
   }
+
+  claim if result == stuck_message { game.attempt.porter.is_stuck() }
 
   if game.phase is not :running and game.save_problem is some(problem) {
     return "Your best run isn't saved: {problem}"
@@ -74,7 +78,7 @@ fn advice(game: App) -> Text {
   must_restart = game.attempt.porter.is_stuck() and game.attempt.has_delivered(:vault)
   match game.recent_event() {
     some(:delivered(room)) => "Room {room.number()} has its key! {room_report(game, room)}."
-    _ if must_restart => "You're too small to get out of the vault. R starts again."
+    _ if must_restart => stuck_message
     some(:mishap(mishap)) => explain(mishap, game.attempt.porter.body)
     none => {
       next = Room.all.first_where(room => not game.attempt.has_delivered(room))
