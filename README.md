@@ -40,7 +40,8 @@ These hold for every tick of a run, whatever you press.
 - A shelf is back after four seconds, and the boards never are.
 
 **Falls and drafts**
-- No fall knocks out a porter of 60 cm or less.
+- A fall of over 3 m knocks you out for three seconds if you land at over 60 cm, and nothing else does. It's measured from the highest that you've been since a floor or a ladder last held you, and a floor that gives way ends it unhurt. No key gets you up sooner, short of starting over.
+- You're standing exactly when you've come down on something that holds you, and aren't on a ladder.
 - Only your own running, jumping and climbing, gravity and the drafts move you. At 90 cm or more, you move just as you would in still air.
 - At 60 cm or less, any draft that you're in pushes you its way. Outside the drafts, the air is still.
 
@@ -59,8 +60,7 @@ These hold for every tick of a run, whatever you press.
 
 ## What's only tested
 - The course itself, and how fast he runs, jumps, falls and climbs, and how hard the drafts blow. The proofs take those as they're written. The hints lead to all five rooms with time to spare, and only a large porter clears the gap.
-- What each key asks of him, that a jump he asks for happens, and that he's counted as standing once he has landed.
-- That a long fall does knock out a larger porter.
+- What each key asks of him, and that a jump he asks for happens.
 - That a ghost's tick makes all the moves that are due, and that loading one plays it to its end.
 - That old ghosts still do what they did. Two saved runs in src/old_ghosts are replayed tick for tick, and so is random play at nine sizes all over the hotel.
 - That a record does get saved, and is raced in the next game. The file survives other games that save at the same time, crashes and a failing disk.

@@ -108,7 +108,7 @@ pub fn Floors.bear(edit self, body: Body) -> Material? {
       or ((old @conditions)[i] is :whole and @conditions[i] is :broken(0))
   }
 
-  claim if result is none { @conditions == old @conditions }
+  claim (result is none) == (@conditions == old @conditions)
 
   var broken: Material? = none
   for index in 0..count {

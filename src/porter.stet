@@ -104,7 +104,7 @@ pub fn Porter.is_stuck(self) -> Bool {
 
 pub fn Porter.obey(edit self, command: Command) {
   claim @body == old @body and @upward_speed == old @upward_speed
-  claim (@activity is :knocked_out(_)) == (old @activity is :knocked_out(_))
+  claim keys_dont_soften_a_fall(old self, self)
 
   match command {
     :left => @set_off(:left)
@@ -146,6 +146,7 @@ pub fn Porter.tick(edit self, edit ground: Floors, now: Size) -> Mishap? {
   claim moves_in(drafts.felt_by(old @body, now), old self, self, old ground)
   claim drafts_spare_the_large(old self, self, old ground)
   claim falls_spare_the_tiny(old self, self)
+  claim long_falls_knock_out(old self, self, old ground, ground)
   claim if @is_standing { is_held_up(@body, ground) }
   claim if (old self).is_stuck() { @is_stuck() }
 

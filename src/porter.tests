@@ -71,6 +71,27 @@ test "a fall of over three meters knocks out all but a tiny porter" {
   expect trial.porter.body.y == 0 and trial.mishaps.has(:fell_hard) == is_hurt
 }
 
+// The gap is the longest fall that there is, from the lobby's ceiling to the vault's floor.
+test "a fall of any length knocks him out exactly if it's over 3 m and he's over 60 cm" {
+  height = each(25, 600, 601, 900, 1800, 2726, 3600, 4616)
+  for drop in 500..=hotel.lobby_ceiling - hotel.vault_floor - height by 500 {
+    var trial = Trial(-11_000, hotel.vault_floor + drop, height)
+    _ = trial.ground.bear(Body.at(-11_000, hotel.cellar_floor, 3600) else panic("a giant fits"))
+    while not trial.porter.is_standing { trial.play([], 1) }
+    expect trial.porter.body.y == hotel.vault_floor
+    expect (trial.porter.activity == :knocked_out(90)) == (drop > 3000 and height > 600)
+  }
+}
+
+test "a floor that gives way breaks his fall, even at its edge" {
+  // He falls 4.2 m down the side of the gap, and gets one foot over the cellar's floor.
+  var trial = Trial(-8000, 1000, 3600)
+  trial.play([], 12)
+  trial.play([:right], 8)
+  trial.play([:down], 30)
+  expect trial.porter.body.y == hotel.cellar_floor and trial.mishaps == [:blocked, :broke(:boards)]
+}
+
 test "he lies still for three seconds, and then does what he was last told" {
   var trial = Trial(-5500, 4000, 1800)
   while trial.mishaps.is_empty() { trial.play([], 1) }

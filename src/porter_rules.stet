@@ -135,3 +135,38 @@ pub spec fn falls_spare_the_tiny(before: Porter, after: Porter) -> Bool {
     after.activity is not :knocked_out(_) and after.is_running == before.is_running
   }
 }
+
+// Whether he spent the tick on a ladder.
+spec fn has_climbed(before: Porter, after: Porter) -> Bool {
+  before.activity is :climbing(_)
+    or (before.activity is :approaching(climb)
+      and after.body.x == climb.ladder.x
+      and climb.ladder.bottom <= before.body.y <= climb.ladder.top)
+}
+
+// A fall is measured from the highest that he has been since a floor or a ladder last held him. It
+// ends when he comes down on something, and he stands there unless a floor gives way. If he stands
+// after falling over 3 m, and is over 60 cm, he's out for three seconds. Nothing else knocks him
+// out.
+pub spec fn long_falls_knock_out(before: Porter, after: Porter, was: Floors, now: Floors) -> Bool {
+  at = after.body
+  peak = max(before.fall_start, at.y)
+  has_landed = not has_climbed(before, after) and after.upward_speed <= 0 and is_held_up(at, was)
+  after.fall_start == (if has_landed or has_climbed(before, after) { at.y } else { peak })
+    and after.is_standing == (has_landed and now.conditions == was.conditions)
+    and if after.is_standing and at.height > 600 and peak - at.y > 3000 {
+      after.activity is :knocked_out(90)
+    } else if before.activity is :knocked_out(ticks) and ticks > 1 {
+      after.activity is :knocked_out(later) and later == ticks - 1
+    } else {
+      after.activity is not :knocked_out(_)
+    }
+}
+
+// Pressing a key doesn't by itself shorten a fall, or change how long he's down.
+pub spec fn keys_dont_soften_a_fall(before: Porter, after: Porter) -> Bool {
+  after.fall_start == before.fall_start
+    and if before.activity is :knocked_out(_) or after.activity is :knocked_out(_) {
+      after.activity == before.activity
+    }
+}

@@ -49,6 +49,7 @@ pub fn Run.is_over(self) -> Bool { @now == time_limit or @is_complete() }
 
 pub fn Run.obey(edit self, command: Command) {
   claim @porter.body == old @porter.body and @ground == old @ground
+  claim porter.keys_dont_soften_a_fall(old @porter, @porter)
 
   // Each move is recorded, unless the run is over.
   claim if (old self).is_over() {
@@ -93,6 +94,7 @@ pub fn Run.tick(edit self) -> Event? {
       and porter.moves_in(drafts.felt_by(old @porter.body, old @now), old @porter, @porter, ground)
       and porter.drafts_spare_the_large(old @porter, @porter, ground)
       and porter.falls_spare_the_tiny(old @porter, @porter)
+      and porter.long_falls_knock_out(old @porter, @porter, ground, @ground)
       and if @porter.is_standing { porter.is_held_up(@porter.body, @ground) }
   }
 
