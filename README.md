@@ -60,7 +60,7 @@ These hold for every tick of a run, whatever you press.
 
 ## What's only tested
 - The course itself, and how fast he runs, jumps, falls and climbs, and how hard the drafts blow. The proofs take those as they're written. The hints lead to all five rooms with time to spare, and only a large porter clears the gap.
-- What each key asks of him, and that a jump he asks for happens.
+- That each key does what the table says, in either case, and that other letters and digits do nothing.
 - That a ghost's tick makes all the moves that are due, and that loading one plays it to its end.
 - That old ghosts still do what they did. Two saved runs in src/old_ghosts are replayed tick for tick, and so is random play at nine sizes all over the hotel.
 - That a record does get saved, and is raced in the next game. The file survives other games that save at the same time, crashes and a failing disk.

@@ -33,6 +33,8 @@ fn main() {
   wait_for(terminal, edit screen, "Move to start")
   terminal.add("d".bytes)
   wait_for(terminal, edit screen, "No room that way")
+  terminal.add("\x1b".bytes)
+  wait_for(terminal, edit screen, "Paused")
   terminal.add("q".bytes)
 
   // Read to the end, since it can't end while the terminal's buffer is full.
