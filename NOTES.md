@@ -24,6 +24,7 @@ None.
 - A fall of over 3 m knocks out anyone over 60 cm for three seconds, and the run goes on. A floor that gives way, even at its edge, or a ladder that he grabs, breaks the fall.
 - Drafts push anyone under about 90 cm, and the smaller he is, the more. The vent lifts him only under about 42 cm.
 - A key is delivered when he stands at its door, even if he's knocked out there, and the rooms can be taken in any order.
+- While he plays, the bottom line has the hint for the first room that's still waiting, unless there's news. An arrow shows at a ladder that ↑ or ↓ would take him to, but not once he has taken it or while he's knocked out.
 - While he's knocked out, the bottom line says so in place of any other news. If that fall delivered a key, it also gives the room, the time and the lead over the ghost, within 80 columns.
 - The clock starts at the first move, and stops while the game is paused or suspended. A frame that takes over a fifth of a second counts as only that, so a stall doesn't use up the minute.
 - The best run has the most keys, and then the earliest last delivery. A tie keeps the old ghost.

@@ -54,6 +54,7 @@ These hold for every tick of a run, whatever you press.
 **The bottom line**
 - While the clock runs and you're knocked out, it begins with "Knocked out!".
 - If it says that you're too small to get out of the vault, no keys can get your feet as high as the cellar's floor again, short of starting over.
+- While the clock runs, if there's no news and you're neither knocked out nor stuck, it has the hint for the first room that's still waiting. That news goes after two seconds is only tested.
 
 **The clock**
 - While you play, it stays within a thirtieth of a second of real time, as long as each frame takes under a fifth of a second. It stands still while the game is waiting or paused.
@@ -67,6 +68,6 @@ These hold for every tick of a run, whatever you press.
 - That the clock is told the time at each frame, and which keys start and pause it.
 - That the bottom line does tell you when you're stuck, gives the key of a fall that knocked you out, and fits in 80 columns when it does.
 - That the game won't start if the ghost's folder is missing.
-- The screen, including where the player, the ghost and the floors are painted.
+- The screen, including where the player, the ghost and the floors are painted, that the bottom line is drawn, and that an arrow shows at a ladder in reach.
 
 The proofs say nothing about a call that panics. Arithmetic and indexes that aren't proved safe are checked at run time.

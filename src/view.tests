@@ -401,3 +401,62 @@ test "a giant in the vault can get out, so he's given the next hint" {
   expect screen.game.attempt.has_delivered(:vault)
   expect screen.line() == "Room 1: {Room.mouse_hole.hint}"
 }
+
+test "once room 1 has its key and that news has gone, the line has room 2's hint" {
+  script: routes.Script = [(0, :right), (23, :jump), (162, :left)]
+  var screen = Screen()
+  screen.follow(script, until: 225)
+  expect screen.game.attempt.delivery_time(:mouse_hole) == 161
+  expect screen.line() == "Room 2: {Room.top_shelf.hint}"
+}
+
+// Each arrow that's drawn over the hotel, with its column and whether it's above his feet.
+fn arrows_in(game: App) -> List<(Char, Int, Bool)> {
+  var frame = Frame((80, 21)), arrows = List<(Char, Int, Bool)>()
+  draw_hotel(edit frame, game)
+  feet = Picture(80, 21, game.camera, scenery.stone).row(game.attempt.porter.body.y) / 2
+  for row, line in frame.text().lines() {
+    for column, glyph in line.char_list() {
+      if glyph is '↑' | '↓' { arrows.push((glyph, column, row < feet)) }
+    }
+  }
+
+  arrows
+}
+
+fn column_of(x: Int, game: App) -> Int { Picture(80, 21, game.camera, scenery.stone).column(x) }
+
+test "standing in the lobby, he's shown a ↓ at the ladder beside him, until he pauses" {
+  var screen = Screen()
+  screen.follow([(0, :jump)], until: 40)
+  expect screen.game.attempt.porter.is_standing
+  expect screen.text.lines()[1..22].count(line => line.contains("↓")) == 1
+  expect arrows_in(screen.game) == [('↓', column_of(-1300, screen.game), false)]
+  screen.play("m", 0)
+  expect arrows_in(screen.game) == []
+}
+
+test "over a whole round, an arrow is at a ladder exactly when its key would take him to it" {
+  script: routes.Script =
+    routes.every_key(hesitation: 5).moves.map(move => (move.tick, move.command))
+  var game = App(none), seen = Set<(Int, Char)>()
+  for tick in 1..run.time_limit by 3 {
+    routes.follow(edit game, script, until: tick)
+    if game.phase is :over { break }
+
+    var expected = List<(Char, Int, Bool)>()
+    for (command, arrow) in [(Command.up, '↑'), (Command.down, '↓')] {
+      var walker = copy game.attempt.porter
+      if walker.activity is not :free { continue }
+      walker.obey(command)
+      :approaching(climb) = walker.activity else continue
+      expected.push((arrow, column_of(climb.ladder.x, game), command is :up))
+      seen.add((climb.ladder.x, arrow))
+    }
+
+    expect arrows_in(game) == expected
+  }
+
+  // Each of the three places that has a ladder was offered both ways.
+  expect seen.size == 6
+}

@@ -19,6 +19,18 @@ pub fn weight(milligrams: Int) -> Text {
   if grams < 1000 { "{grams} g" } else { "{grams / 1000}.{grams / 100 % 10} kg" }
 }
 
+spec fn has_nothing_to_report(game: App) -> Bool {
+  game.phase is :running
+    and game.recent_event() is none
+    and game.attempt.porter.activity is not :knocked_out(_)
+    and not (game.attempt.has_delivered(:vault) and game.attempt.porter.is_stuck())
+}
+
+spec fn is_first_waiting(attempt: run.Run, room: Room) -> Bool {
+  not attempt.has_delivered(room)
+    and every other: Room { Int(other) >= Int(room) or attempt.has_delivered(other) }
+}
+
 pub fn message(game: App) -> Text {
   // While the clock runs and he's knocked out, the line says so before anything else.
   claim if game.phase is :running and game.attempt.porter.activity is :knocked_out(_) {
@@ -26,6 +38,13 @@ pub fn message(game: App) -> Text {
   }
 
   claim if result == stuck_message { game.attempt.porter.is_stuck() }
+
+  // With nothing else to report, it has the hint for the first room that's still waiting.
+  claim every room: Room {
+    if has_nothing_to_report(game) and is_first_waiting(game.attempt, room) {
+      result == "Room {room.number()}: {room.hint}"
+    }
+  }
 
   if game.phase is not :running and game.save_problem is some(problem) {
     return "Your best run isn't saved: {problem}"

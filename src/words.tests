@@ -104,3 +104,16 @@ test "a small porter in the vault is told of his key before he's told that he's 
 
   expect lines == ["Room 1: Run to t", "Room 5 has its k", "You're too small"]
 }
+
+test "over a whole round, each room's hint is shown while it's next, and no other" {
+  script: Script = whole_round.moves.map(move => (move.tick, move.command))
+  var game = App(none), hinted = List<(Int, Int)>()
+  for tick in 1..whole_round.now {
+    routes.follow(edit game, script, until: tick)
+    room = Room.all.first_where(each => message(game).contains(each.hint)) else continue
+    hinted.push_unique((game.attempt.deliveries.size, room.number()))
+  }
+
+  // Room 5 gets its key before the news of room 4's has gone.
+  expect hinted == [(0, 1), (1, 2), (2, 3), (3, 4)]
+}
