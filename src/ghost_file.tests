@@ -2,6 +2,7 @@ import crc
 import sim
 import system { FakeDisk }
 import tasks
+import ./app { App }
 import ./routes
 
 with Fs, Disk, FileInfo, FileControl = FakeDisk.new()
@@ -84,4 +85,16 @@ test "a clumsy run that was saved earlier still takes the same path" {
   saved = load("ghost.json") else panic("the file is there")
   expect saved.deliveries.map(delivery => (delivery.room, delivery.tick)) == [(:mouse_hole, 1088)]
   expect path_checksum(saved) == 2_119_100_529
+}
+
+test "a run that's knocked out at a door, or ends stuck in the vault, is saved with its keys" {
+  (script, keys) = each<(routes.Script, List<Int>)>(
+    (routes.fall_to_the_vault, [289]),
+    (routes.stuck_in_the_vault, [197, 240]),
+  )
+  var game = App(none)
+  routes.follow(edit game, script, until: run.time_limit)
+  save_if_best("ghost.json", game.unsaved else panic("a first run with a key is a record"))
+  expect load("ghost.json") == game.attempt
+  expect game.attempt.deliveries.map(delivery => delivery.tick) == keys
 }
