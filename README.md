@@ -40,7 +40,7 @@ These hold for every tick of a run, whatever you press.
 - A shelf is back after four seconds, and the boards never are.
 
 **Falls and drafts**
-- A fall of over 3 m knocks you out for three seconds if you land at over 60 cm, and nothing else does. It's measured from the highest that you've been since a floor or a ladder last held you, and a floor that gives way ends it unhurt. No key gets you up sooner, short of starting over.
+- A fall of over 3 m knocks you out for three seconds if you land at over 60 cm, unless a floor gives way under you. Nothing else knocks you out. A fall is measured from the highest that you've been since a floor or a ladder last held you. No key gets you up sooner, short of starting over.
 - You're standing exactly when you've come down on something that holds you, and aren't on a ladder.
 - Only your own running, jumping and climbing, gravity and the drafts move you. At 90 cm or more, you move just as you would in still air.
 - At 60 cm or less, any draft that you're in pushes you its way. Outside the drafts, the air is still.
