@@ -117,9 +117,9 @@ pub const stuck_in_the_vault: Script = crash_into_the_vault
 // run at the barrels and jump whenever he can, for long enough to get over a knockout first.
 pub fn can_leave_the_vault(start: Porter, floors_now: Floors) -> Bool {
   var walker = copy start, ground = copy floors_now
-  walker.obey(:right)
   for now in 0..200 {
     if walker.body.y >= hotel.cellar_floor { return true }
+    walker.obey(:right)
     walker.obey(:jump)
     _ = walker.tick(edit ground, now)
   }

@@ -79,6 +79,18 @@ test "the line says that he's stuck exactly when he is and room 5 has its key, b
   })
 }
 
+test "a giant who jumps off the barrels and knocks himself out can still leave the vault" {
+  steps: Steps = [(:left, 5), (:left, 10), (:right, 2), (:jump, 5), (:left, 23), (:jump, 5)]
+  var was_down = false
+  watch(none, routes.crash_into_the_vault, 215, steps, game => {
+    was_down = was_down or message(game).starts_with("Knocked out")
+    expect routes.can_leave_the_vault(game.attempt.porter, game.attempt.ground)
+    expect not message(game).contains("too small")
+  })
+
+  expect was_down
+}
+
 test "he isn't said to be stuck while a late jump from the cellar's edge could still save him" {
   var game = App(none)
   routes.follow(edit game, routes.stuck_in_the_vault, until: 470)
