@@ -54,7 +54,7 @@ pub fn App.new(best: Run?) -> App {
   App { attempt: Run(), camera: camera.whole_hotel, best, rival: ghost_of(best) }
 }
 
-fn ghost_of(best: Run?) -> Ghost? { Ghost((try best).moves) }
+fn ghost_of(best: Run?) -> Ghost? { best.map(record => Ghost(record.shift, record.moves)) }
 
 pub fn App.has_set_record(self) -> Bool { @phase is :over and ghost.is_record(@attempt, @best) }
 

@@ -1,17 +1,18 @@
 // A ghost plays an earlier run's moves again, in a hotel of its own.
 import ./porter { Command }
 import ./run { Delivery, Move, Run }
+import ./shifts { Shift }
 
 pub type Ghost { pub readonly run: Run, pub readonly script: List<Move>, next: Size = 0 }
 
-pub fn Ghost.new(script: [Move]) -> Ghost { Ghost { run: Run(), script } }
+pub fn Ghost.new(shift: Shift, script: [Move]) -> Ghost { Ghost { run: Run(shift), script } }
 
 pub fn Ghost.tick(edit self) {
-  claim @script == old @script
+  claim @script == old @script and @run.shift == old @run.shift
   claim if (old @run).is_over() { @run == old @run } else { @run.now == old @run.now + 1 }
 
   while @step() is :moved {
-    invariant @script == old @script and @run.now == old @run.now
+    invariant @script == old @script and @run.shift == old @run.shift and @run.now == old @run.now
     invariant @run.is_over() == (old @run).is_over() and if @run.is_over() { @run == old @run }
   }
 }
@@ -38,13 +39,13 @@ spec fn is_record_so_far(script: [Move], attempt: Run) -> Bool {
     and (made == script.size or script[made].tick >= attempt.now)
 }
 
-// For any keys at all: if `script` is the moves that the run ends with, its ghost was the same as
-// the run after every step, from his place and size to the floors and the deliveries. A step with
-// no command is a tick.
-pub fn ghost_repeats_the_run(steps: [Command?], script: [Move]) -> Bool {
+// For any shift and any keys at all: if `script` is the moves that the run ends with, its ghost was
+// the same as the run after every step, from his place and size to the floors and the deliveries. A
+// step with no command is a tick.
+pub fn ghost_repeats_the_run(shift: Shift, steps: [Command?], script: [Move]) -> Bool {
   claim result
 
-  var attempt = Run(), ghost = Ghost(script), has_kept_up = true
+  var attempt = Run(shift), ghost = Ghost(shift, script), has_kept_up = true
   for step in steps {
     invariant ghost.script == script
     invariant if is_record_so_far(script, attempt) {
@@ -62,8 +63,8 @@ pub fn ghost_repeats_the_run(steps: [Command?], script: [Move]) -> Bool {
 }
 
 // Returns the finished run that these moves lead to.
-pub fn replay(moves: [Move]) -> Run {
-  var ghost = Ghost(moves)
+pub fn replay(shift: Shift, moves: [Move]) -> Run {
+  var ghost = Ghost(shift, moves)
   while not ghost.run.is_over() { ghost.tick() }
   ghost.run
 }

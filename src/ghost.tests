@@ -4,11 +4,14 @@ import ./routes
 
 test "a replay of a whole round ends just as it did" {
   attempt = routes.every_key()
-  expect replay(attempt.moves) == attempt
+  expect replay(:day, attempt.moves) == attempt
 }
 
-test "at every tick, a ghost is where the porter was, at his size" (steps: List<(Command, u8)>) {
-  var attempt = Run(), bodies = List<body.Body>()
+test "at every tick, a ghost is where the porter was, at his size" (
+  shift: Shift,
+  steps: List<(Command, u8)>,
+) {
+  var attempt = Run(shift), bodies = List<body.Body>()
   for (command, ticks) in steps {
     attempt.obey(command)
     for _ in 0..ticks % 40 {
@@ -17,7 +20,7 @@ test "at every tick, a ghost is where the porter was, at his size" (steps: List<
     }
   }
 
-  var ghost = Ghost(attempt.moves)
+  var ghost = Ghost(shift, attempt.moves)
   for expected in bodies {
     ghost.tick()
     expect ghost.run.porter.body == expected
@@ -28,7 +31,7 @@ test "more keys make a record, then less time, and a tie or no keys doesn't" {
   (quick, slow, all) = (routes.one_key(), routes.one_key(late_by: 1), routes.every_key())
   expect is_record(slow, none) and is_record(quick, slow) and is_record(all, quick)
   expect not is_record(slow, quick) and not is_record(quick, all)
-  expect not is_record(quick, quick) and not is_record(replay([]), none)
+  expect not is_record(quick, quick) and not is_record(replay(:day, []), none)
 }
 
 // A terminal repeats a key that's held down, so a run can have thousands of moves.
@@ -44,5 +47,10 @@ test "a run in which a key is held down is replayed to its last move" {
   }
 
   expect attempt.moves.size > 5000 and attempt.has_delivered(:mouse_hole)
-  expect replay(attempt.moves) == attempt
+  expect replay(:day, attempt.moves) == attempt
+}
+
+test "each shift's ghost ends just as its run did" {
+  attempt = routes.gold_run(each(Shift.all))
+  expect replay(attempt.shift, attempt.moves) == attempt
 }

@@ -19,7 +19,7 @@ pub fn usual_path() -> Path {
   "{folder}/ghost.json"
 }
 
-fn decode(contents: [u8]) -> Run { ghost.replay(json.decode_saved<Saved>(contents).moves) }
+fn decode(contents: [u8]) -> Run { ghost.replay(:day, json.decode_saved<Saved>(contents).moves) }
 
 pub data MissingFolder { name: Text }
 

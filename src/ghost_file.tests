@@ -57,7 +57,7 @@ const clumsy_file: [u8] = embed "old_ghosts/clumsy.json"
 
 // Returns a checksum of where the ghost is at each tick, and at what size.
 fn path_checksum(saved: Run) -> u32 {
-  var rival = ghost.Ghost(saved.moves), checksum = u32(0)
+  var rival = ghost.Ghost(saved.shift, saved.moves), checksum = u32(0)
   while not rival.run.is_over() {
     rival.tick()
     at = rival.run.porter.body

@@ -2,9 +2,11 @@
 import ./app { App }
 import ./body { Body }
 import ./floors { Floors }
+import ./ghost
 import ./hotel
 import ./porter { Command, Porter }
-import ./run { Run }
+import ./run { Move, Run }
+import ./shifts { Shift }
 
 pub fn wait(edit attempt: Run, ticks: Int) {
   for _ in 0..ticks { _ = attempt.tick() }
@@ -112,6 +114,50 @@ pub const crash_into_the_vault: Script = giants_start + [(168, :jump), (197, :ri
 pub const stuck_in_the_vault: Script = crash_into_the_vault
   + [(240, :right), (245, :jump), (269, :jump), (297, :up), (315, :right), (324, :jump)]
   + [(362, :down), (381, :left), (426, :jump)]
+
+const day_gold: Script = giants_start
+  + [(168, :jump), (197, :right), (210, :down), (240, :right), (244, :jump), (268, :jump)]
+  + [(294, :up), (314, :right), (327, :jump), (362, :down), (380, :left), (427, :jump)]
+  + [(444, :up), (463, :right), (483, :jump), (621, :left), (640, :up), (675, :left)]
+  + [(790, :right), (910, :down), (933, :right)]
+
+const night_gold: Script = [(0, :right), (113, :down), (160, :right), (289, :left)]
+  + [(520, :down), (541, :right), (560, :jump), (662, :up), (681, :left), (716, :jump)]
+  + [(791, :down), (791, :jump), (804, :jump), (817, :jump), (830, :jump), (843, :jump)]
+  + [(856, :right), (892, :left), (1002, :down), (1022, :right), (1036, :jump), (1125, :jump)]
+  + [(1152, :up), (1170, :left), (1226, :jump), (1267, :jump), (1299, :right), (1311, :down)]
+
+const countdown_gold: Script = giants_start
+  + [(205, :right), (205, :jump), (229, :jump), (255, :up), (275, :left), (290, :jump)]
+  + [(319, :right), (324, :jump), (376, :jump), (411, :down), (429, :left), (476, :jump)]
+  + [(493, :up), (512, :right), (532, :jump), (643, :up), (679, :left), (792, :right)]
+  + [(910, :down), (933, :right), (1037, :up), (1073, :left), (1182, :right)]
+
+const fussy_gold: Script = [(0, :left), (13, :jump), (42, :right), (55, :down)]
+  + [(84, :right), (88, :jump), (112, :jump), (138, :up), (158, :right), (171, :jump), (249, :up)]
+  + [(283, :left), (442, :left), (535, :right), (574, :right), (666, :jump), (738, :down)]
+  + [(759, :left), (857, :jump), (884, :up), (906, :right), (1009, :down), (1033, :right)]
+  + [(1166, :left)]
+
+// The owner's quick way round each shift.
+pub fn for_gold(shift: Shift) -> Script {
+  match shift {
+    :day => day_gold
+    :night => night_gold
+    :countdown => countdown_gold
+    :fussy_guests => fussy_gold
+  }
+}
+
+// Returns the finished run.
+pub fn played(shift: Shift, script: Script) -> Run {
+  ghost.replay(shift, script.map(((tick, command)) => Move { tick, command }))
+}
+
+pub fn gold_run(shift: Shift) -> Run { played(shift, for_gold(shift)) }
+
+// At 1.8 m, this brings him to room 1's door at tick 161.
+pub const straight_to_room_1: Script = [(0, :right), (23, :jump)]
 
 // Whether he can get his feet up to the cellar's floor. He tries the best way there is, which is to
 // run at the barrels and jump whenever he can, for long enough to get over a knockout first.

@@ -1,11 +1,12 @@
-// One attempt at delivering the keys. It has no clock or chance of its own, so its moves are enough
-// to play it again.
+// One attempt at delivering the keys. It has no clock or chance of its own, so its shift and its
+// moves are enough to play it again.
 import ./body { Body, follows_perspective }
 import ./drafts
 import ./floors { Floors }
 import ./hotel
 import ./porter { Command, Mishap, Porter }
 import ./rooms { Room }
+import ./shifts { Refusal, Shift }
 
 pub const ticks_per_second = 30
 pub const time_limit = 60 * ticks_per_second
@@ -17,6 +18,7 @@ pub data Delivery { room: Room, tick: Tick }
 pub type Event = delivered(Room) | mishap(Mishap)
 
 pub type Run {
+  pub readonly shift: Shift = :day,
   pub readonly porter: Porter,
   pub readonly ground: Floors,
   pub readonly now: Tick = 0,
@@ -31,10 +33,11 @@ pub type Run {
   }
 
   claim every method { follows_perspective(old @porter.body, @porter.body) }
+  claim every method { @shift == old @shift }
 
-pub fn Run.new() -> Run {
-  start = Body.at(-2000, 0, body.usual_height) else panic("the lobby has room for the porter")
-  Run { porter: Porter(start), ground: Floors() }
+pub fn Run.new(shift: Shift = :day) -> Run {
+  start = Body.at(-2000, 0, shift.starting_height) else panic("the lobby has room for the porter")
+  Run { shift, porter: Porter(start), ground: Floors() }
 }
 
 pub fn Run.delivery_time(self, room: Room) -> Tick? {
@@ -73,6 +76,33 @@ spec fn is_at_door(walker: Porter, room: Room) -> Bool {
     and door.left < outline.right
 }
 
+// Each shift's rule, for a porter of this full height who has made the deliveries of `so_far`.
+pub spec fn is_allowed(so_far: Run, room: Room, height: Int) -> Bool {
+  match so_far.shift {
+    :day | :night => true
+    :countdown => every other: Room {
+      other.number() <= room.number() or so_far.has_delivered(other)
+    }
+    :fussy_guests => (room.number() != 1 or height <= 150)
+      and (room.number() != 2 or height >= 800)
+      and (room.number() != 5 or height <= 600)
+  }
+}
+
+// Why this room wouldn't take its key from him as he is now.
+pub fn Run.refusal(self, room: Room) -> Refusal? {
+  claim (result is none) == is_allowed(self, room, @porter.body.height)
+
+  match @shift {
+    :day | :night => none
+    :countdown => {
+      next = try Room.all.last_where(each => not @has_delivered(each))
+      if next.number() > room.number() { :out_of_turn(next) } else { none }
+    }
+    :fussy_guests => shifts.complaint(room, @porter.body.height)
+  }
+}
+
 // Returns the floors as the porter will find them in the next tick.
 fn mended(ground: Floors) -> Floors {
   claim every i in 0..floors.count {
@@ -100,10 +130,12 @@ pub fn Run.tick(edit self) -> Event? {
 
   claim if (old @porter).is_stuck() { @porter.is_stuck() }
 
-  // A key is delivered exactly when he stands at a door that's waiting for it.
+  // A key is delivered exactly when he stands at a door that's waiting for it, and the shift's rule
+  // allows it.
   claim if not (old self).is_over() {
     every room: Room {
-      @has_delivered(room) == ((old self).has_delivered(room) or is_at_door(@porter, room))
+      is_taken = is_at_door(@porter, room) and is_allowed(old self, room, @porter.body.height)
+      @has_delivered(room) == ((old self).has_delivered(room) or is_taken)
     }
   }
 
@@ -112,6 +144,7 @@ pub fn Run.tick(edit self) -> Event? {
   mishap = @porter.tick(edit @ground, @now)
   @now += 1
   room = @room_at_hand() else return :mishap(try mishap)
+  if @refusal(room) is not none { return :mishap(try mishap) }
   @deliveries.push(Delivery { room, tick: @now })
   :delivered(room)
 }

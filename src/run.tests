@@ -87,3 +87,69 @@ test "he moves as he always has, at every size and all over the hotel" {
 
   expect checksum == 3_953_677_683
 }
+
+test "each shift starts in the same place, at its own height" {
+  starts = Shift.all.map(shift => Run(shift).porter.body)
+  expect starts.map(at => at.height) == [1800, 550, 1800, 3600]
+  expect starts.all(at => (at.x, at.y) == (-2000, 0))
+}
+
+test "the owner's way round each shift delivers each key at its tick" {
+  (shift, keys) = each<(Shift, List<(Int, Tick)>)>(
+    (:day, [(4, 197), (5, 240), (1, 620), (2, 790), (3, 947)]),
+    (:night, [(3, 176), (1, 289), (2, 856), (4, 1299), (5, 1341)]),
+    (:countdown, [(5, 205), (4, 319), (3, 947), (2, 1182), (1, 1470)]),
+    (:fussy_guests, [(4, 42), (2, 535), (3, 1048), (1, 1166), (5, 1490)]),
+  )
+  attempt = routes.gold_run(shift)
+  expect attempt.deliveries.map(delivery => (delivery.room.number(), delivery.tick)) == keys
+  expect attempt.is_complete() and attempt.now == keys[4].1
+  if shift is :night { expect attempt.porter.body.height == 4400 }
+}
+
+test "on Countdown, room 1 doesn't take the first key" {
+  expect routes.played(:day, routes.straight_to_room_1).delivery_time(:mouse_hole) == 161
+  expect routes.played(:countdown, routes.straight_to_room_1).deliveries == []
+}
+
+// He stands at the room's door, and the rooms in `done` have their keys.
+fn at_door(shift: Shift, room: Room, height: body.Height, done: [Room] = []) -> Run {
+  at = Body.at(room.x, room.y, height) else panic("he doesn't fit there")
+  deliveries = List.filled_by(done.size, i => Delivery { room: done[i], tick: i })
+  Run { shift, porter: Porter(at), ground: Floors(), now: done.size, deliveries }
+}
+
+test "only Countdown minds the order, and there each room waits for those above it" {
+  (shift, room, count) = (each(Shift.day, :night, :countdown), each(Room.all), each(0..5))
+  done = Room.all.reversed()[..count]
+  if done.has(room) { return }
+
+  var attempt = at_door(shift, room, 500, done)
+  _ = attempt.tick()
+  expect attempt.has_delivered(room) == (shift is not :countdown or room.number() == 5 - count)
+}
+
+test "a fussy guest judges his height to the millimeter, and no other guest does" {
+  (room, height, is_welcome) = each<(Room, body.Height, Bool)>(
+    (:mouse_hole, 150, true),
+    (:mouse_hole, 151, false),
+    (:top_shelf, 799, false),
+    (:top_shelf, 800, true),
+    (:perch, 25, true),
+    (:perch, 1100, true),
+    (:balcony, 25, true),
+    (:balcony, 4000, true),
+    (:vault, 600, true),
+    (:vault, 601, false),
+  )
+  shift = each(Shift.day, :night, :fussy_guests)
+  var attempt = at_door(shift, room, height)
+  _ = attempt.tick()
+  expect attempt.has_delivered(room) == (is_welcome or shift is not :fussy_guests)
+}
+
+test "a guest judges his full height, even if he's squeezing" {
+  under_trolley = Body.at(5000, 0, 601) else panic("he doesn't fit there")
+  attempt = Run { shift: :fussy_guests, porter: Porter(under_trolley), ground: Floors() }
+  expect under_trolley.outline().top == 360 and attempt.refusal(:vault) == :too_tall(600)
+}

@@ -302,7 +302,7 @@ test "a shelf that the player breaks is gone from the screen, and one that the g
     run.Move { tick: 0, command: :jump },
     run.Move { tick: 9, command: :left },
   ]
-  var game = App(ghost.replay(if is_player { [] } else { onto_shelf }))
+  var game = App(ghost.replay(:day, if is_player { [] } else { onto_shelf }))
   game.steer(:jump)
   for tick in 0..34 {
     if is_player and tick == 9 { game.steer(:left) }

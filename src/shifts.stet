@@ -1,0 +1,24 @@
+// The four shifts. Saved ghosts depend on their starting heights and on what their doors refuse, so
+// neither may ever change.
+import ./body { Height }
+import ./rooms { Room }
+
+pub table Shift | title: Str     | starting_height: Height {
+  day           | "Day"          | 1800
+  night         | "Night"        | 550
+  countdown     | "Countdown"    | 1800
+  fussy_guests  | "Fussy guests" | 3600
+}
+
+// Why a door won't take its key. The heights are in millimeters.
+pub type Refusal = out_of_turn(next: Room) | too_tall(most: Int) | too_short(least: Int)
+
+// What a fussy guest has against a porter of this height.
+pub fn complaint(room: Room, height: Height) -> Refusal? {
+  match room {
+    :mouse_hole if height > 150 => :too_tall(150)
+    :top_shelf if height < 800 => :too_short(800)
+    :vault if height > 600 => :too_tall(600)
+    else => none
+  }
+}
