@@ -149,6 +149,12 @@ pub fn for_gold(shift: Shift) -> Script {
   }
 }
 
+// A jump on the spot starts the clock, and then every move comes that many ticks later.
+pub fn delayed(script: Script, ticks: Int) -> Script {
+  jump: Script = [(0, :jump)]
+  jump + script.map(((tick, command)) => (tick + ticks, command))
+}
+
 // Returns the finished run.
 pub fn played(shift: Shift, script: Script) -> Run {
   ghost.replay(shift, script.map(((tick, command)) => Move { tick, command }))
