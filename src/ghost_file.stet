@@ -1,14 +1,27 @@
-// Keeps the best run between games. Only its moves are saved, and its result comes from playing
-// them again, so the file can't hold a time that its ghost doesn't run.
+// Keeps each shift's best run between games. Only its moves are saved, and its result comes from
+// playing them again, so the file can't hold a time or a medal that its ghost doesn't earn.
 import io
 import json { Json }
 import settings
 import unix { FileInfo }
 import ./ghost
+import ./records { Records }
 import ./run { Move, Run }
+import ./shifts { Shift }
 
-data Saved { moves: List<Move> }
-Saved is Json { is_saved = true }
+data Saved { ghosts: Map<Shift, List<Move>> }
+
+Saved is Json {
+  is_saved = true
+  version = 2
+  fn upgrade(take old: SavedV1) -> Saved {
+    Saved { ghosts: Map.of_pairs([(Shift.day, old.moves)]) }
+  }
+}
+
+// This is a file from before there were shifts.
+data SavedV1 { moves: List<Move> }
+SavedV1 is Json
 
 // Returns the file to use if the player names none, and makes its folder.
 pub fn usual_path() -> Path {
@@ -19,18 +32,24 @@ pub fn usual_path() -> Path {
   "{folder}/ghost.json"
 }
 
-fn decode(contents: [u8]) -> Run { ghost.replay(:day, json.decode_saved<Saved>(contents).moves) }
+fn decode(contents: [u8]?) -> Saved {
+  if contents is some(text) { json.decode_saved<Saved>(text) } else { Saved { ghosts: Map() } }
+}
+
+fn Saved.best(self, shift: Shift) -> Run? { ghost.replay(shift, try @ghosts.get(shift)) }
 
 pub data MissingFolder { name: Text }
 
-// Returns none for a first game, which has no file yet, but does have a folder to save one in.
-pub fn load(path: Path) -> Run? {
+// A first game has no file yet, and so no records, but does have a folder to save one in.
+pub fn load(path: Path) -> Records {
   contents = io.read(path) catch io.Error { reason: :missing, .. } {
     if lacks_folder(path) { fail MissingFolder { name: path.display().cut_last('/').0 } }
-    return none
+    return Records()
   }
 
-  decode(contents)
+  var bests = Records()
+  for shift, moves in decode(contents).ghosts { bests.put(ghost.replay(shift, moves)) }
+  bests
 }
 
 // For a path that leads to nothing. If it ends in a slash, it names the folder itself.
@@ -39,7 +58,8 @@ fn lacks_folder(path: Path) -> Bool {
   path.display().ends_with("/") or FileInfo.open_parent(path, :read) is :failed(:missing)
 }
 
-// Another game may have saved a better run since this one began, and then that one stays.
+// Another game may have saved a better run of this shift since this one began, and then that one
+// stays.
 pub fn save_if_best(path: Path, attempt: Run) {
   // The ghost of an unfinished run would play on, and might not end as the run did.
   proved require attempt.is_over() and attempt.deliveries.size > 0
@@ -50,13 +70,30 @@ pub fn save_if_best(path: Path, attempt: Run) {
 // Returns what the file should hold. It fails if what's there now isn't a ghost.
 fn better_of(contents: [u8]?, attempt: Run) -> List<u8> {
   claim if succeeds {
-    if contents is some(saved) and not ghost.beats(attempt.deliveries, decode(saved).deliveries) {
-      result == saved
+    before = decode(contents)
+    is_beaten = ghost.is_record(attempt, before.best(attempt.shift))
+    if contents is some(text) and not is_beaten {
+      result == text
     } else {
-      json.spells(result, Saved { moves: attempt.moves })
+      json.spells(result, with_ghost(before, attempt))
     }
   }
 
-  if contents is some(saved) and not ghost.is_record(attempt, decode(saved)) { return copy saved }
-  json.encode(Saved { moves: attempt.moves }).into_bytes()
+  saved = decode(contents)
+  if contents is some(text) and not ghost.is_record(attempt, saved.best(attempt.shift)) {
+    return copy text
+  }
+
+  json.encode(with_ghost(saved, attempt)).into_bytes()
+}
+
+fn with_ghost(saved: Saved, attempt: Run) -> Saved {
+  claim result.ghosts.get(attempt.shift) == attempt.moves
+  claim every other: Shift {
+    if other != attempt.shift { result.ghosts.get(other) == saved.ghosts.get(other) }
+  }
+
+  var ghosts = copy saved.ghosts
+  ghosts[attempt.shift] = attempt.moves
+  Saved { ghosts }
 }

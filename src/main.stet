@@ -54,7 +54,7 @@ fn main() -> u8 {
     return io.report(1, "corridor: there's nowhere to keep the ghost: {e}")
   }
 
-  best = ghost_file.load(path) catch e {
+  bests = ghost_file.load(path) catch e {
     return match e {
       io.Error(reason) => io.report(1, "corridor: can't read the ghost: {reason}")
       json.Error(reason) => io.report(1, "corridor: {path.display()} isn't a ghost: {reason}")
@@ -63,7 +63,7 @@ fn main() -> u8 {
     }
   }
 
-  var game = App(best)
+  var game = App(bests.get(:day))
   ending = run_on_screen(path, edit game) catch e {
     return io.report(1, "corridor: can't use the terminal: {e}")
   }

@@ -53,7 +53,7 @@ fn plan_a_run(quit_at: Duration = 63s) {
 
 test "a first run is saved" {
   plan_a_run()
-  expect main() == 0 and ghost_file.load("ghost.json")?.deliveries.size == 1
+  expect main() == 0 and ghost_file.load("ghost.json").get(:day)?.deliveries.size == 1
 }
 
 test "a saved run is the ghost of the next game" {
@@ -69,10 +69,10 @@ test "a record is saved while the game is still open, and again if that fails" {
   Fs.free_bytes = 0
   (code, _) = tasks.all(main, () => {
     _ = tasks.sleep(63s)
-    expect ghost_file.load("ghost.json") is none
+    expect ghost_file.load("ghost.json").get(:day) is none
     Fs.free_bytes = 1_000_000
     _ = tasks.sleep(2s)
-    expect ghost_file.load("ghost.json")?.deliveries.size == 1
+    expect ghost_file.load("ghost.json").get(:day)?.deliveries.size == 1
   })
 
   expect code == 0
@@ -83,11 +83,11 @@ test "a record is saved on the way out, if it couldn't be before" {
   Fs.free_bytes = 0
   (code, _) = tasks.all(main, () => {
     _ = tasks.sleep(63_390ms)
-    expect ghost_file.load("ghost.json") is none
+    expect ghost_file.load("ghost.json").get(:day) is none
     Fs.free_bytes = 1_000_000
   })
 
-  expect code == 0 and ghost_file.load("ghost.json")?.deliveries.size == 1
+  expect code == 0 and ghost_file.load("ghost.json").get(:day)?.deliveries.size == 1
 }
 
 test "with no --ghost, the run is kept in the state folder" {
@@ -111,7 +111,7 @@ test "a ghost that can't be read isn't taken for a missing one" {
 test "a saved run outlasts a worse one" {
   plan_a_run()
   ghost_file.save_if_best("ghost.json", routes.every_key())
-  expect main() == 0 and ghost_file.load("ghost.json") == routes.every_key()
+  expect main() == 0 and ghost_file.load("ghost.json").get(:day) == routes.every_key()
 }
 
 test "it says so if a best run can't be saved" {
