@@ -1,8 +1,11 @@
 // The state of the game around a run. There are no ports here, so the caller says when time passes.
 import ./camera { Camera }
 import ./ghost { Ghost }
+import ./medals { Medal }
 import ./porter { Command }
+import ./records { Records }
 import ./run { Event, Run }
+import ./shifts { Shift }
 
 pub const tick_time = 1s / run.ticks_per_second
 
@@ -17,48 +20,104 @@ pub type App {
   pub readonly phase: Phase = :ready,
   pub readonly attempt: Run,
   pub readonly camera: Camera,
-  // The run to beat, as it ended. A new record takes its place only when the next attempt begins.
-  pub readonly best: Run?,
-  // The same run, as far as the clock has got.
+  // The runs to beat, as they ended. A new record goes in only when the next attempt begins.
+  pub readonly to_beat: Records,
+  // The chosen shift's run to beat, as far as the clock has got.
   pub readonly rival: Ghost?,
-  pub readonly unsaved: Run? = none,
+  pub readonly unsaved: Records,
   pub readonly save_problem: Text? = none,
   news: News? = none,
   last_frame: Duration = 0s,
 }
   claim (@phase is :over) == @attempt.is_over()
 
-  // The ghost plays the best run's moves, and keeps time with the player until it has finished.
-  claim (@rival is none) == (@best is none)
-  claim if @best is some(best) and @rival is some(rival) {
+  // The ghost plays the moves of this shift's best run, by this shift's rule, and keeps time with
+  // the player until it has finished.
+  claim (@rival is none) == (@to_beat.get(@attempt.shift) is none)
+  claim if @to_beat.get(@attempt.shift) is some(best) and @rival is some(rival) {
     rival.script == best.moves
+      and rival.run.shift == @attempt.shift
       and (rival.run.now == @attempt.now or (rival.run.is_over() and rival.run.now < @attempt.now))
   }
 
-  claim if @unsaved is some(record) { record.is_over() and record.deliveries.size > 0 }
+  claim every shift: Shift {
+    if @unsaved.get(shift) is some(record) { record.is_over() and record.deliveries.size > 0 }
+  }
 
-  // Nothing swaps the best run for a worse one.
+  // Nothing swaps a shift's best run for a worse one.
   claim every method {
-    if old @best is some(before) {
-      @best is some(after) and (after == before or ghost.beats(after.deliveries, before.deliveries))
+    every shift: Shift {
+      is_no_worse(old @to_beat.get(shift), @to_beat.get(shift))
+        and is_no_worse((old self).best(shift), @best(shift))
     }
   }
 
-  // A new record waits to be saved, and only another record takes its place.
-  claim every method except [note_saved] {
-    @unsaved
-      == if @has_set_record() and old @phase is not :over { some(@attempt) } else { old @unsaved }
+  // A run on one shift never changes another shift's best.
+  claim every method {
+    every shift: Shift {
+      if shift != old @attempt.shift { @best(shift) == (old self).best(shift) }
+    }
   }
 
-pub fn App.new(best: Run?) -> App {
-  App { attempt: Run(), camera: camera.whole_hotel, best, rival: ghost_of(best) }
+  // No medal is ever lost.
+  claim every method {
+    every shift: Shift {
+      if (old self).medal(shift) is some(had) {
+        @medal(shift) is some(has) and has.rank >= had.rank
+      }
+    }
+  }
+
+  // A new record waits to be saved, and only another record on its shift takes its place.
+  claim every method except [note_saved] {
+    every shift: Shift {
+      is_new = @has_set_record() and old @phase is not :over and shift == @attempt.shift
+      @unsaved.get(shift) == if is_new { some(@attempt) } else { old @unsaved.get(shift) }
+    }
+  }
+
+  claim every method except [choose, get_ready] { @attempt.shift == old @attempt.shift }
+
+spec fn is_no_worse(before: Run?, after: Run?) -> Bool {
+  if before is some(was) {
+    after is some(now) and (now == was or ghost.beats(now.deliveries, was.deliveries))
+  }
+}
+
+pub fn App.new(bests: Records, shift: Shift) -> App {
+  App {
+    attempt: Run(shift),
+    camera: camera.whole_hotel,
+    to_beat: bests,
+    rival: ghost_of(bests.get(shift)),
+    unsaved: Records(),
+  }
 }
 
 fn ghost_of(best: Run?) -> Ghost? { best.map(record => Ghost(record.shift, record.moves)) }
 
-pub fn App.has_set_record(self) -> Bool { @phase is :over and ghost.is_record(@attempt, @best) }
+pub fn App.has_set_record(self) -> Bool {
+  @phase is :over and ghost.is_record(@attempt, @to_beat.get(@attempt.shift))
+}
 
-pub fn App.note_saved(edit self) { (@unsaved, @save_problem) = (none, none) }
+// A shift's best run, which may be the one that has just ended.
+pub fn App.best(self, shift: Shift) -> read Run? {
+  if shift == @attempt.shift and @has_set_record() { @attempt } else { @to_beat.get(shift) }
+}
+
+pub fn App.medal(self, shift: Shift) -> Medal? { medals.earned_by(try @best(shift)) }
+
+// A failure is shown for as long as any shift's record is waiting.
+pub fn App.note_saved(edit self, saved: Shift) {
+  claim every shift: Shift {
+    @unsaved.get(shift) == if shift == saved { none } else { old @unsaved.get(shift) }
+  }
+
+  claim @save_problem == if @unsaved.is_empty() { none } else { old @save_problem }
+
+  @unsaved.remove(saved)
+  if @unsaved.is_empty() { @save_problem = none }
+}
 
 pub fn App.note_save_failed(edit self, problem: Str) { @save_problem = problem }
 
@@ -78,11 +137,30 @@ pub fn App.toggle_pause(edit self) {
 }
 
 pub fn App.restart(edit self) {
-  spec is_record = (old @attempt).is_over() and ghost.is_record(old @attempt, old @best)
-  claim @best == if is_record { some(old @attempt) } else { old @best }
+  claim @phase is :ready
+  claim every shift: Shift { @to_beat.get(shift) == (old self).best(shift) }
 
-  if @has_set_record() { @best = @attempt }
-  (@phase, @attempt, @rival, @news) = (:ready, Run(), ghost_of(@best), none)
+  @get_ready(@attempt.shift)
+}
+
+fn App.get_ready(edit self, shift: Shift) {
+  if @has_set_record() { @to_beat.put(@attempt) }
+  (@phase, @attempt, @rival, @news) = (:ready, Run(shift), ghost_of(@to_beat.get(shift)), none)
+}
+
+pub fn App.is_between_runs(self) -> Bool { @phase is :ready | :over }
+
+pub fn App.choose(edit self, chosen: Shift) {
+  claim if old @phase is :running | :paused {
+    identical(self, old self)
+  } else {
+    @phase is :ready and @attempt == Run(chosen)
+  }
+
+  // A record that has just been set isn't lost.
+  claim every shift: Shift { @best(shift) == (old self).best(shift) }
+
+  if @is_between_runs() { @get_ready(chosen) }
 }
 
 // Frames are due on whole ticks, so rounding to the nearest keeps a little jitter from showing.
@@ -146,7 +224,7 @@ fn App.tick(edit self) {
   @camera.glide_toward(camera.following(@attempt.porter))
   if edit @rival is some(rival) { rival.tick() }
   if @attempt.is_over() { @phase = :over }
-  if @has_set_record() { @unsaved = @attempt }
+  if @has_set_record() { @unsaved.put(@attempt) }
   if news is some(event) { @announce(event) }
 }
 

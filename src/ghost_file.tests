@@ -2,7 +2,6 @@ import crc
 import sim
 import system { FakeDisk }
 import tasks
-import ./app { App }
 import ./routes
 
 with Fs, Disk, FileInfo, FileControl = FakeDisk.new()
@@ -149,9 +148,12 @@ test "a run that's knocked out at a door, or ends stuck in the vault, is saved w
     (routes.fall_to_the_vault, [289]),
     (routes.stuck_in_the_vault, [197, 240]),
   )
-  var game = App(none)
+  var game = routes.new_game()
   routes.follow(edit game, script, until: run.time_limit)
-  save_if_best("ghost.json", game.unsaved else panic("a first run with a key is a record"))
+  save_if_best(
+    "ghost.json",
+    game.unsaved.get(:day) else panic("a first run with a key is a record"),
+  )
   expect load("ghost.json").get(:day) == game.attempt
   expect game.attempt.deliveries.map(delivery => delivery.tick) == keys
 }

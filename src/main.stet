@@ -10,6 +10,7 @@ import terminal
 import extra/term_ui as ui
 import ./app { App }
 import ./ghost_file
+import ./shifts { Shift }
 import ./view
 
 // Deliver five keys in a minute, along a corridor that really does get smaller.
@@ -27,10 +28,16 @@ const time_to_stop = 5s
 const save_interval = 500ms
 
 // Play goes on after a failure, and the save is tried again.
-fn save_record(path: Path, edit game: App) {
-  record = game.unsaved else return
-  ghost_file.save_if_best(path, record) catch e { return game.note_save_failed("{e}") }
-  game.note_saved()
+fn save_records(path: Path, edit game: App) {
+  for shift in Shift.all {
+    record = game.unsaved.get(shift) else continue
+    ghost_file.save_if_best(path, record) catch e {
+      game.note_save_failed("{e}")
+      continue
+    }
+
+    game.note_saved(shift)
+  }
 }
 
 // Takes over the terminal, runs the view until it ends, and then puts the terminal back.
@@ -39,7 +46,7 @@ fn run_on_screen(path: Path, edit game: App) -> ui.Ending {
   (ending, received) = terminal.full_screen(time_to_stop, screen => with ScreenIo = screen.io() {
     ui.run(edit game, options, (edit draft, edit provider) => with ui.View = edit provider {
       view.show(edit draft)
-      if ui.every("save", save_interval) { save_record(path, edit draft) }
+      if ui.every("save", save_interval) { save_records(path, edit draft) }
     })
   })
 
@@ -63,12 +70,12 @@ fn main() -> u8 {
     }
   }
 
-  var game = App(bests.get(:day))
+  var game = App(bests, :day)
   ending = run_on_screen(path, edit game) catch e {
     return io.report(1, "corridor: can't use the terminal: {e}")
   }
 
-  save_record(path, edit game)
+  save_records(path, edit game)
   if game.save_problem is some(problem) {
     return io.report(1, "corridor: your best run wasn't saved: {system.unquoted_line(problem)}")
   }

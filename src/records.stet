@@ -24,3 +24,7 @@ pub fn Records.put(edit self, take record: Run) {
   index = Int(record.shift)
   @runs[index] = record
 }
+
+pub fn Records.remove(edit self, shift: Shift) { @runs[Int(shift)] = none }
+
+pub fn Records.is_empty(self) -> Bool { Shift.all.all(shift => @get(shift) is none) }

@@ -5,6 +5,7 @@ import ./floors { Floors }
 import ./ghost
 import ./hotel
 import ./porter { Command, Porter }
+import ./records { Records }
 import ./run { Move, Run }
 import ./shifts { Shift }
 
@@ -76,6 +77,13 @@ pub fn every_key(hesitation: Int = 0) -> Run {
 fn back_to_lobby(edit attempt: Run) {
   go(edit attempt, :left, at => at.x < 7800)
   go(edit attempt, :jump, at => at.x < -600)
+}
+
+// A game that has just opened, with at most one ghost.
+pub fn new_game(best: Run? = none, shift: Shift = :day) -> App {
+  var bests = Records()
+  if best is some(record) { bests.put(record) }
+  App(bests, shift)
 }
 
 // Each command, and the tick at which it's given.

@@ -7,7 +7,7 @@ import ./routes
 type Screen { game: App, session: ui.Session, text: Text = "" }
 
 fn Screen.new(size: (Int, Int) = (80, 24), best: run.Run? = none) -> Screen {
-  var screen = Screen { game: App(best), session: ui.Session.new(size) }
+  var screen = Screen { game: routes.new_game(best), session: ui.Session.new(size) }
   screen.render()
   screen
 }
@@ -216,10 +216,10 @@ test "a better run becomes the ghost, and a worse one doesn't" {
   screen.run_out_the_clock()
   expect screen.text.contains("Time's up, with 1 of 5")
   expect screen.text.contains("A new best!") == is_beaten
-  expect (screen.game.unsaved is not none) == is_beaten
+  expect (screen.game.unsaved.get(:day) is not none) == is_beaten
 
   screen.play("r", 0)
-  expect screen.game.best == if is_beaten { routes.one_key() } else { best }
+  expect screen.game.best(:day) == if is_beaten { routes.one_key() } else { best }
   expect screen.game.rival?.run.now == 0
 }
 
@@ -263,7 +263,7 @@ fn fills(pixels: [(Int, Int)], outline: Rect, game: App) -> Bool {
 
 // The player stays where he starts.
 fn watching(best: run.Run?, ticks: Int) -> App {
-  var game = App(best)
+  var game = routes.new_game(best)
   game.steer(:jump)
   for tick in 1..=ticks { game.advance_to(tick * app.tick_time) }
   game
@@ -302,7 +302,7 @@ test "a shelf that the player breaks is gone from the screen, and one that the g
     run.Move { tick: 0, command: :jump },
     run.Move { tick: 9, command: :left },
   ]
-  var game = App(ghost.replay(:day, if is_player { [] } else { onto_shelf }))
+  var game = routes.new_game(ghost.replay(:day, if is_player { [] } else { onto_shelf }))
   game.steer(:jump)
   for tick in 0..34 {
     if is_player and tick == 9 { game.steer(:left) }
@@ -332,7 +332,7 @@ test "a run that's abandoned doesn't become the ghost" {
   var screen = Screen()
   screen.deliver_first_key()
   screen.play("r", 0)
-  expect screen.game.best is none and screen.game.unsaved is none
+  expect screen.game.best(:day) is none and screen.game.unsaved.get(:day) is none
 }
 
 test "a slower delivery is said to be behind the ghost" {
@@ -389,7 +389,7 @@ test "a porter who can't jump out of the vault is told so, and his run counts if
 
   screen.run_out_the_clock()
   expect screen.line().starts_with("Time's up, with 2 of 5 keys delivered. A new best!")
-  expect screen.game.unsaved?.deliveries.map(delivery => (delivery.room, delivery.tick))
+  expect screen.game.unsaved.get(:day)?.deliveries.map(delivery => (delivery.room, delivery.tick))
     == [(:balcony, 197), (:vault, 240)]
 }
 
@@ -439,7 +439,7 @@ test "standing in the lobby, he's shown a ↓ at the ladder beside him, until he
 test "over a whole round, an arrow is at a ladder exactly when its key would take him to it" {
   script: routes.Script =
     routes.every_key(hesitation: 5).moves.map(move => (move.tick, move.command))
-  var game = App(none), seen = Set<(Int, Char)>()
+  var game = routes.new_game(), seen = Set<(Int, Char)>()
   for tick in 1..run.time_limit by 3 {
     routes.follow(edit game, script, until: tick)
     if game.phase is :over { break }

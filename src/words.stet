@@ -75,14 +75,15 @@ pub fn room_report(game: App, room: Room) -> Text {
 // When a room got its key, and how that compares with the ghost.
 fn timing(game: App, room: Room, tick: Int) -> Text {
   time = "{seconds(tick)} s"
-  ghost_tick = game.best?.delivery_time(room) else return time
+  ghost_tick = game.to_beat.get(game.attempt.shift)?.delivery_time(room) else return time
   if tick == ghost_tick { return "{time}, level with the ghost" }
   side = if tick < ghost_tick { "ahead of" } else { "behind" }
   "{time}, {seconds((tick - ghost_tick).abs())} s {side} the ghost"
 }
 
 pub fn heading(game: App) -> Text {
-  if game.phase is not :ready and game.best is some(best) and best.deliveries.last() is some(last) {
+  to_beat = game.to_beat.get(game.attempt.shift)
+  if game.phase is not :ready and to_beat is some(best) and best.deliveries.last() is some(last) {
     return "best: {best.deliveries.size.with_noun("key", "keys")} in {seconds(last.tick)}"
   }
 

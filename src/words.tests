@@ -9,7 +9,7 @@ type Wait = Int where 0 <= it < 30
 // Follows `opening` until the tick `from`, and then `steps`. It calls `check` at each tick from
 // then until five seconds after the last step.
 fn watch(best: run.Run?, opening: Script, from: Int, steps: Steps, check: fn(App)) {
-  var game = App(best), script = copy opening, last = from
+  var game = routes.new_game(best), script = copy opening, last = from
   for (command, wait) in steps {
     last += wait
     script.push((last, command))
@@ -27,7 +27,7 @@ const fall_from_the_balcony: Script =
   routes.fall_to_the_vault + [(261, :jump), (291, :right), (304, :down)]
 
 test "a knockout names the key of that fall and the lead over the ghost, and not the key before" {
-  var game = App(whole_round)
+  var game = routes.new_game(whole_round)
   routes.follow(edit game, fall_from_the_balcony, until: 300)
   expect message(game).starts_with("Room 4 has its key!")
   routes.follow(edit game, fall_from_the_balcony, until: 330)
@@ -92,7 +92,7 @@ test "a giant who jumps off the barrels and knocks himself out can still leave t
 }
 
 test "he isn't said to be stuck while a late jump from the cellar's edge could still save him" {
-  var game = App(none)
+  var game = routes.new_game()
   routes.follow(edit game, routes.stuck_in_the_vault, until: 470)
   while game.attempt.porter.body.y == hotel.cellar_floor {
     routes.follow(edit game, [], until: game.attempt.now + 1)
@@ -108,7 +108,7 @@ test "he isn't said to be stuck while a late jump from the cellar's edge could s
 }
 
 test "a small porter in the vault is told of his key before he's told that he's stuck" {
-  var game = App(none), lines = List<Text>()
+  var game = routes.new_game(), lines = List<Text>()
   for tick in 415..600 {
     routes.follow(edit game, small_with_the_key, until: tick)
     lines.push_unique(message(game).first_bytes(16))
@@ -119,7 +119,7 @@ test "a small porter in the vault is told of his key before he's told that he's 
 
 test "over a whole round, each room's hint is shown while it's next, and no other" {
   script: Script = whole_round.moves.map(move => (move.tick, move.command))
-  var game = App(none), hinted = List<(Int, Int)>()
+  var game = routes.new_game(), hinted = List<(Int, Int)>()
   for tick in 1..whole_round.now {
     routes.follow(edit game, script, until: tick)
     room = Room.all.first_where(each => message(game).contains(each.hint)) else continue
