@@ -1,4 +1,4 @@
-// corridor [--ghost FILE]
+// corridor [--ghost FILE] [--shift N]
 //
 // Runs the game on the terminal until the player quits, and saves each new best run.
 import cli
@@ -15,10 +15,11 @@ import ./view
 
 // Deliver five keys in a minute, along a corridor that really does get smaller.
 data Options {
-  ghost: cli.File?,  // keep the best run in this file
+  ghost: cli.File?,          // keep the best runs in this file
+  shift: shifts.Number = 1,  // open on 1 Day, 2 Night, 3 Countdown or 4 Fussy guests
 }
 
-Options is cli.Cli { ghost as "--ghost FILE" }
+Options is cli.Cli { ghost as "--ghost FILE", shift as "--shift N" }
 
 // Nothing else writes a file, so nothing else can replace the best run.
 claim never uses files except [files.read, io.make_private_folders, ghost_file.save_if_best]
@@ -70,7 +71,7 @@ fn main() -> u8 {
     }
   }
 
-  var game = App(bests, :day)
+  var game = App(bests, shifts.numbered(options.shift))
   ending = run_on_screen(path, edit game) catch e {
     return io.report(1, "corridor: can't use the terminal: {e}")
   }

@@ -4,6 +4,8 @@ import sockets { FakeSignals }
 import system { FakeDisk, FakeEnv, FakeLog, FakeStdin, FakeStdout }
 import tasks
 import unix { FakeTerminal }
+import ./medals
+import ./porter
 import ./routes
 
 with Env = FakeEnv { vars: Map(), arguments: ["--ghost", "ghost.json"] },
@@ -172,4 +174,104 @@ test "on a sound disk, the game starts exactly when a record could be saved wher
   }
 
   expect code == (if can_save { 0 } else { 1 }) and Stdout.out.is_empty() != can_save
+}
+
+test "it opens on Day, or on the shift that --shift names" {
+  run_as_written()
+  (option, height) = each<(List<Text>, Str)>(
+    ([], "1.80"),
+    (["--shift", "1"], "1.80"),
+    (["--shift", "2"], "55"),
+    (["--shift", "4"], "3.60"),
+  )
+  Env.arguments += option
+  Stdin.after(1s, "q")
+  expect main() == 0 and Stdout.out.contains(height)
+}
+
+test "any other shift is refused, without taking the screen" {
+  Env.arguments += ["--shift", each("0", "5", "night", "-1", "")]
+  Stdin.after(1s, "q")
+  expect main() == 2 and Log.lines.any(line => line.contains("--shift"))
+  expect Stdout.out.is_empty() and Terminal.mode is :normal
+}
+
+table key_for(command: porter.Command) -> Str {
+  :left  => "a"
+  :right => "d"
+  :up    => "w"
+  :down  => "s"
+  :jump  => " "
+}
+
+// Presses each key in the middle of its tick, and returns when the last tick will have been played.
+fn plan_gold(shift: Shift, first_tick: Int) -> Duration {
+  run_as_written()
+  Terminal.after(100ms, 8, 4)
+  Signals.after(100ms, :winch)
+  start = first_tick * app.tick_time + app.tick_time / 2
+  for (tick, command) in routes.for_gold(shift) {
+    Stdin.after(start + tick * app.tick_time, key_for(command))
+  }
+
+  start + routes.gold_run(shift).now * app.tick_time
+}
+
+test "a record outlasts choosing another shift at once, even while its save is failing" {
+  io.save("ghost.json", `{"moves":[{"tick":0,"command":"right"},{"tick":23,"command":"jump"}]}`)
+  if each(true, false) { Fs.free_bytes = 0 }
+  Stdin.after(500ms, "2")
+  end = plan_gold(:night, first_tick: 30)
+  Stdin.after(end, "3")
+  Stdin.after(end + 2s, "q")
+  (code, _) = tasks.all(main, () => {
+    _ = tasks.sleep(end + 1990ms)
+    Fs.free_bytes = 1_000_000
+  })
+
+  bests = ghost_file.load("ghost.json")
+  night = bests.get(:night) else panic("Night's record was lost")
+  expect code == 0 and night.now == 1341 and medals.earned_by(night) == :gold
+  expect bests.get(:day)?.delivery_time(:mouse_hole) == 161 and bests.get(:countdown) is none
+}
+
+test "the records of two shifts are both saved on the way out, if they couldn't be before" {
+  Fs.free_bytes = 0
+  Env.arguments += ["--shift", "3"]
+  Stdin.after(plan_gold(:countdown, first_tick: 30), "1")
+  end = plan_gold(:day, first_tick: 1530)
+  Stdin.after(end + 100ms, "q")
+  (code, _) = tasks.all(main, () => {
+    _ = tasks.sleep(end + 90ms)
+    Fs.free_bytes = 1_000_000
+  })
+
+  bests = ghost_file.load("ghost.json")
+  expect code == 0 and bests.get(:day) == routes.gold_run(:day)
+  expect bests.get(:countdown) == routes.gold_run(:countdown)
+}
+
+test "a game that opened before two others won gold doesn't spoil either with one key" {
+  run_as_written()
+  Terminal.after(100ms, 8, 4)
+  Signals.after(100ms, :winch)
+  Env.arguments += ["--shift", "3"]
+  for (tick, command) in routes.giants_start {
+    Stdin.after(1010ms + tick * app.tick_time, key_for(command))
+  }
+
+  Stdin.after(63s, "q")
+  golds = each([Shift.countdown, :fussy_guests], [:fussy_guests, :countdown])
+    .map(shift => routes.gold_run(shift))
+  is_alone = each(true, false)
+  (code, _) = tasks.all(main, () => {
+    _ = tasks.sleep(30s)
+    if not is_alone {
+      _ = tasks.map(golds, gold => ghost_file.save_if_best("ghost.json", gold))
+    }
+  })
+
+  bests = ghost_file.load("ghost.json")
+  expect code == 0 and bests.get(:countdown)?.deliveries.size == if is_alone { 1 } else { 5 }
+  expect is_alone or golds.all(gold => bests.get(gold.shift) == gold)
 }

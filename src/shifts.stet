@@ -10,6 +10,11 @@ pub table Shift | title: Str     | starting_height: Height {
   fussy_guests  | "Fussy guests" | 3600
 }
 
+// The key that chooses a shift, and what `--shift` calls it.
+pub type Number = Int where 1 <= it <= 4
+
+pub fn numbered(number: Number) -> Shift { Shift.all[number - 1] }
+
 // Why a door won't take its key. The heights are in millimeters.
 pub type Refusal = out_of_turn(next: Room) | too_tall(most: Int) | too_short(least: Int)
 

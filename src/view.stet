@@ -9,6 +9,7 @@ import ./porter { Command, Porter }
 import ./rooms { Room }
 import ./run
 import ./scenery
+import ./shifts
 import ./words
 
 const key_help = "←→ run  Space jump  ↑ climb  ↓ stop or go down  M map  R restart  Q quit"
@@ -39,6 +40,7 @@ fn press(edit game: App, key: tui.Key) -> Bool {
   match key {
     :char('m' | 'M' | 'p' | 'P') | :escape => game.toggle_pause()
     :char('r' | 'R') => game.restart()
+    :char(digit) if digit is '1'..='4' => game.choose(shifts.numbered(Int(digit) - Int('0')))
     :char('q' | 'Q') => ui.quit()
     else => game.steer(command_for(key) else return false)
   }

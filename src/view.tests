@@ -3,11 +3,12 @@ import ./geometry { Rect }
 import ./ghost
 import ./hotel
 import ./routes
+import ./shifts { Shift }
 
 type Screen { game: App, session: ui.Session, text: Text = "" }
 
-fn Screen.new(size: (Int, Int) = (80, 24), best: run.Run? = none) -> Screen {
-  var screen = Screen { game: routes.new_game(best), session: ui.Session.new(size) }
+fn Screen.new(size: (Int, Int) = (80, 24), best: run.Run? = none, shift: Shift = :day) -> Screen {
+  var screen = Screen { game: routes.new_game(best, shift), session: ui.Session.new(size) }
   screen.render()
   screen
 }
@@ -168,6 +169,31 @@ test "R starts again and Q quits, whether he's waiting, running, paused or done"
   }
 }
 
+test "keys 1 to 4 leave a shift ready before or after a run, and do nothing in a run or a pause" {
+  phase = each(app.Phase.all)
+  var screen = Screen.in_phase(phase)
+  before = screen.game.attempt
+  (key, shift) = each(("1", Shift.day), ("2", :night), ("3", :countdown), ("4", :fussy_guests))
+  screen.play(key, 0)
+  if phase is :ready | :over {
+    expect screen.game.phase == :ready and screen.game.attempt == run.Run(shift)
+  } else {
+    expect screen.game.phase == phase and screen.game.attempt == before
+  }
+}
+
+test "the status bar has the chosen shift's height, and R keeps the shift" {
+  var screen = Screen(shift: :fussy_guests)
+  expect screen.text.contains("3.60 m")
+  for keys in ["2", "50", " 1", "m1", "r"] {
+    screen.play(keys, 1)
+    expect screen.game.attempt.shift == :night and screen.text.contains("55 cm  2.0 kg")
+  }
+
+  screen.play("1", 0)
+  expect screen.game.attempt == run.Run(:day) and screen.text.contains("1.80 m")
+}
+
 test "no key that README.md leaves out does anything" {
   var screen = Screen.in_phase(each(:ready, :running, :paused))
   (phase, attempt) = (screen.game.phase, screen.game.attempt)
@@ -177,7 +203,7 @@ test "no key that README.md leaves out does anything" {
     "\r", "\t", "\x7f", "\x1b[H", "\x1b[F", "\x1b[5~", "\x1b[6~", "\x1b[2~", "\x1b[3~", "\x1bOP",
   ]
   for code in u8(33)..127 {
-    if not "adwsmprq".has(code.lower_ascii()) { keys.push("{Char(code)}") }
+    if not "adwsmprq1234".has(code.lower_ascii()) { keys.push("{Char(code)}") }
   }
 
   for key in keys {
