@@ -147,6 +147,10 @@ const fussy_gold: Script = [(0, :left), (13, :jump), (42, :right), (55, :down)]
   + [(759, :left), (857, :jump), (884, :up), (906, :right), (1009, :down), (1033, :right)]
   + [(1166, :left)]
 
+// On Fussy guests, he breaks the boards, shrinks to 1.8 m, and falls into the vault from the lobby.
+pub const too_tall_for_room_5: Script = fussy_gold.filter(((tick, _)) => tick <= 171)
+  + [(206, :down), (224, :left), (271, :jump), (288, :up), (307, :left)]
+
 // The owner's quick way round each shift.
 pub fn for_gold(shift: Shift) -> Script {
   match shift {

@@ -15,7 +15,7 @@ pub type Tick = Int where 0 <= it <= time_limit
 
 pub data Move { tick: Tick, command: Command }
 pub data Delivery { room: Room, tick: Tick }
-pub type Event = delivered(Room) | mishap(Mishap)
+pub type Event = delivered(Room) | refused(Room, Refusal) | mishap(Mishap)
 
 pub type Run {
   pub readonly shift: Shift = :day,
@@ -139,12 +139,20 @@ pub fn Run.tick(edit self) -> Event? {
     }
   }
 
+  // A waiting door that he stands at, and that doesn't take its key, says why.
+  claim if not (old self).is_over() {
+    every room: Room {
+      (result is some(:refused(at, reason)) and at == room and @refusal(room) == reason)
+        == (is_at_door(@porter, room) and not @has_delivered(room))
+    }
+  }
+
   if @is_over() { return none }
   @ground.tick()
   mishap = @porter.tick(edit @ground, @now)
   @now += 1
   room = @room_at_hand() else return :mishap(try mishap)
-  if @refusal(room) is not none { return :mishap(try mishap) }
+  if @refusal(room) is some(reason) { return :refused(room, reason) }
   @deliveries.push(Delivery { room, tick: @now })
   :delivered(room)
 }

@@ -125,8 +125,11 @@ test "only Countdown minds the order, and there each room waits for those above 
   if done.has(room) { return }
 
   var attempt = at_door(shift, room, 500, done)
-  _ = attempt.tick()
-  expect attempt.has_delivered(room) == (shift is not :countdown or room.number() == 5 - count)
+  next = Room.all[4 - count]
+  is_taken = shift is not :countdown or room == next
+  expect attempt.tick()
+    == if is_taken { :delivered(room) } else { :refused(room, :out_of_turn(next)) }
+  expect attempt.has_delivered(room) == is_taken
 }
 
 test "a fussy guest judges his height to the millimeter, and no other guest does" {

@@ -4,6 +4,7 @@ import ./body { Body }
 import ./porter { Mishap }
 import ./rooms { Room }
 import ./run
+import ./shifts { Refusal }
 
 const stuck_message = "You're too small to get out of the vault. R starts again."
 
@@ -23,7 +24,14 @@ spec fn has_nothing_to_report(game: App) -> Bool {
   game.phase is :running
     and game.recent_event() is none
     and game.attempt.porter.activity is not :knocked_out(_)
-    and not (game.attempt.has_delivered(:vault) and game.attempt.porter.is_stuck())
+    and not is_at_a_dead_end(game.attempt)
+}
+
+// He can't get out of the vault, and room 5 has its key or would refuse him.
+spec fn is_at_a_dead_end(attempt: run.Run) -> Bool {
+  attempt.porter.is_stuck()
+    and (attempt.has_delivered(:vault)
+      or not run.is_allowed(attempt, :vault, attempt.porter.body.height))
 }
 
 spec fn is_first_waiting(attempt: run.Run, room: Room) -> Bool {
@@ -37,7 +45,7 @@ pub fn message(game: App) -> Text {
     result.starts_with("Knocked out!")
   }
 
-  claim if result == stuck_message { game.attempt.porter.is_stuck() }
+  claim if result == stuck_message { is_at_a_dead_end(game.attempt) }
 
   // With nothing else to report, it has the hint for the first room that's still waiting.
   claim every room: Room {
@@ -95,10 +103,12 @@ fn advice(game: App) -> Text {
     return knockout(game, fell_at: game.attempt.now - ticks)
   }
 
-  must_restart = game.attempt.porter.is_stuck() and game.attempt.has_delivered(:vault)
+  must_restart = game.attempt.porter.is_stuck()
+    and (game.attempt.has_delivered(:vault) or game.attempt.refusal(:vault) is not none)
   match game.recent_event() {
     some(:delivered(room)) => "Room {room.number()} has its key! {room_report(game, room)}."
     _ if must_restart => stuck_message
+    some(:refused(room, reason)) => excuse(room, reason)
     some(:mishap(mishap)) => explain(mishap, game.attempt.porter.body)
     none => {
       next = Room.all.first_where(room => not game.attempt.has_delivered(room))
@@ -112,6 +122,14 @@ fn knockout(game: App, fell_at: Int) -> Text {
   key = game.attempt.deliveries.first_where(delivery => delivery.tick == fell_at)
     else return explain(:fell_hard, game.attempt.porter.body)
   "Knocked out! Room {key.room.number()} has its key at {timing(game, key.room, key.tick)}."
+}
+
+fn excuse(room: Room, reason: Refusal) -> Text {
+  match reason {
+    :out_of_turn(next) => "Not yet! Room {next.number()} is next."
+    :too_tall(most) => "Too tall! Room {room.number()}'s guest wants {height(most)} or less."
+    :too_short(least) => "Too short! Room {room.number()}'s guest wants {height(least)} or more."
+  }
 }
 
 fn explain(mishap: Mishap, now: Body) -> Text {

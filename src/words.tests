@@ -1,6 +1,7 @@
 import ./hotel
 import ./porter { Command }
 import ./routes { Script }
+import ./shifts { Shift }
 
 // Each command, and how long to wait before it.
 type Steps = List<(Command, Wait)> where it.size <= 12
@@ -8,8 +9,8 @@ type Wait = Int where 0 <= it < 30
 
 // Follows `opening` until the tick `from`, and then `steps`. It calls `check` at each tick from
 // then until five seconds after the last step.
-fn watch(best: run.Run?, opening: Script, from: Int, steps: Steps, check: fn(App)) {
-  var game = routes.new_game(best), script = copy opening, last = from
+fn watch(start: App, opening: Script, from: Int, steps: Steps, check: fn(App)) {
+  var game = copy start, script = copy opening, last = from
   for (command, wait) in steps {
     last += wait
     script.push((last, command))
@@ -44,7 +45,7 @@ test "the line says that he's knocked out exactly while he is, with any key of t
     (fall_from_the_balcony, 295),
   )
   var fell_at: Int? = none
-  watch(each(none, some(whole_round)), opening, from, steps, game => {
+  watch(routes.new_game(each(none, some(whole_round))), opening, from, steps, game => {
     line = message(game)
     is_down = game.attempt.porter.activity is :knocked_out(_)
     fell_at = if is_down { fell_at else game.attempt.now } else { none }
@@ -61,28 +62,32 @@ test "the line says that he's knocked out exactly while he is, with any key of t
 const small_with_the_key: Script = routes.fall_to_the_vault.filter(((tick, _)) => tick < 246)
   + [(246, :right), (255, :jump), (293, :down), (312, :left), (357, :jump)]
 
-test "the line says that he's stuck exactly when he is and room 5 has its key, but for news" (
+test "the line says that he's stuck exactly when he is and room 5 is no use, but for news" (
   steps: Steps,
 ) {
   // He's about to drop into the vault: small, small with room 5 still waiting, or a giant.
-  (opening, from) = each<(Script, Int)>(
-    (routes.stuck_in_the_vault, 470),
-    (small_with_the_key, 400),
-    (routes.crash_into_the_vault, 215),
+  (shift, opening, from) = each<(Shift, Script, Int)>(
+    (:day, routes.stuck_in_the_vault, 470),
+    (:day, small_with_the_key, 400),
+    (:day, routes.crash_into_the_vault, 215),
+    (:countdown, small_with_the_key, 400),
+    (:fussy_guests, routes.too_tall_for_room_5, 320),
+    (:fussy_guests, [(0, :left), (13, :jump), (42, :right), (55, :down)], 56),
   )
-  watch(none, opening, from, steps, game => {
+  watch(routes.new_game(shift: shift), opening, from, steps, game => {
     (line, attempt) = (message(game), game.attempt)
     is_news = line.contains("Knocked out") or line.contains("has its key")
     is_stuck = not routes.can_leave_the_vault(attempt.porter, attempt.ground)
-    expect line.contains("too small to get out")
-      == (is_stuck and attempt.has_delivered(:vault) and not is_news)
+    is_no_use =
+      attempt.has_delivered(:vault) or (shift is :fussy_guests and attempt.porter.body.height > 600)
+    expect line.contains("too small to get out") == (is_stuck and is_no_use and not is_news)
   })
 }
 
 test "a giant who jumps off the barrels and knocks himself out can still leave the vault" {
   steps: Steps = [(:left, 5), (:left, 10), (:right, 2), (:jump, 5), (:left, 23), (:jump, 5)]
   var was_down = false
-  watch(none, routes.crash_into_the_vault, 215, steps, game => {
+  watch(routes.new_game(), routes.crash_into_the_vault, 215, steps, game => {
     was_down = was_down or message(game).starts_with("Knocked out")
     expect routes.can_leave_the_vault(game.attempt.porter, game.attempt.ground)
     expect not message(game).contains("too small")
@@ -128,4 +133,61 @@ test "over a whole round, each room's hint is shown while it's next, and no othe
 
   // Room 5 gets its key before the news of room 4's has gone.
   expect hinted == [(0, 1), (1, 2), (2, 3), (3, 4)]
+}
+
+// Each line that's shown from the tick `from` up to `until`, with the tick at which it appeared.
+fn lines_of(shift: Shift, script: Script, from: Int, until: Int) -> List<(Int, Text)> {
+  var game = routes.new_game(shift: shift), lines = List<(Int, Text)>()
+  for tick in from..until {
+    routes.follow(edit game, script, until: tick)
+    line = message(game)
+    if game.phase is :running and lines.last()?.1 != line { lines.push((tick, line)) }
+  }
+
+  lines
+}
+
+test "a door that's out of turn says which room is next, until two seconds after he leaves it" {
+  // He's past the door after tick 165, and then up against the wall. As with a broken shelf, that
+  // takes over for the last three ticks of the news.
+  lines = lines_of(:countdown, routes.straight_to_room_1, 161, 300)
+  expect lines.size == 2 and lines[0] == (161, "Not yet! Room 5 is next.")
+  expect lines[1].0 == 165 + 60 - 3 and lines[1].1.starts_with("No room that way")
+}
+
+test "a fussy guest says what height he wants, for as long as the porter stands at his door" {
+  giant = routes.for_gold(:fussy_guests).filter(((tick, _)) => tick < 84)
+  expect lines_of(:fussy_guests, giant, 84, 400)
+    == [(84, "Too tall! Room 5's guest wants 60 cm or less.")]
+  expect lines_of(:fussy_guests, routes.for_gold(:fussy_guests), 85, 86)
+    == [(85, "Too tall! Room 5's guest wants 60 cm or less.")]
+}
+
+test "rooms 1 and 2 say what they want too" {
+  (room, tall) = each((Room.mouse_hole, 151), (:top_shelf, 799))
+  reason = shifts.complaint(room, tall) else panic("the guest should refuse him")
+  expect excuse(room, reason)
+    == if room is :mouse_hole {
+      "Too tall! Room 1's guest wants 15 cm or less."
+    } else {
+      "Too short! Room 2's guest wants 80 cm or more."
+    }
+}
+
+test "a porter who's too tall for room 5 and too small to get out is told so, and keeps his key" {
+  lines = lines_of(:fussy_guests, routes.too_tall_for_room_5, 361, run.time_limit)
+  expect lines == [
+    (361, "Knocked out! Only a porter of 60 cm or less can fall that far."),
+    (451, "You're too small to get out of the vault. R starts again."),
+  ]
+
+  var game = routes.new_game(shift: :fussy_guests)
+  routes.follow(edit game, routes.too_tall_for_room_5, until: run.time_limit)
+  expect game.attempt.porter.body.height == 1800 and game.medal(:fussy_guests) is none
+  expect game.unsaved.get(:fussy_guests)?.deliveries == [run.Delivery { room: :balcony, tick: 42 }]
+}
+
+test "a porter whom room 5 will take isn't told that he's stuck on his way to it" {
+  lines = lines_of(:fussy_guests, routes.for_gold(:fussy_guests), 1, 1490)
+  expect not lines.any(((_, line)) => line.contains("too small to get out"))
 }
