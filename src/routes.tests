@@ -33,7 +33,7 @@ fn to_mouse_hole(edit attempt: Run) {
 }
 
 // Goes out by the cellar, and comes up the ladder at `x`.
-fn through_cellar(edit attempt: Run, x: Int, hesitation: Int) {
+pub fn through_cellar(edit attempt: Run, x: Int, hesitation: Int) {
   go(edit attempt, :down, at => at.y == hotel.cellar_floor)
   wait(edit attempt, hesitation)
   for crate in hotel.crates.filter(each => each.right < x) {
@@ -56,9 +56,7 @@ pub fn every_key(hesitation: Int = 0) -> Run {
   wait(edit attempt, hesitation)
   go(edit attempt, :left, at => at.x < -3500 and at.y == 3250)
 
-  go(edit attempt, :right, at => at.x > 8900)
-  go(edit attempt, :down, at => at.y > 2200)
-  go(edit attempt, :right, at => at.x > 10_300 and at.y == 2100)
+  ride_the_vent(edit attempt)
 
   // From 45 cm in the lobby, one long loop and one short one make him 3.6 m.
   go(edit attempt, :left, at => at.x < -600)
@@ -67,14 +65,28 @@ pub fn every_key(hesitation: Int = 0) -> Run {
   through_cellar(edit attempt, 12_000, hesitation)
   back_to_lobby(edit attempt)
 
-  go(edit attempt, :left, at => at.x < -6000)
-  go(edit attempt, :jump, at => at.x < -13_500 and at.y == 0)
-  go(edit attempt, :right, at => at.x > -11_500)
-  go(edit attempt, :down, _ => false)
+  leap_the_gap(edit attempt)
+  drop_down_the_gap(edit attempt)
   attempt
 }
 
-fn back_to_lobby(edit attempt: Run) {
+pub fn ride_the_vent(edit attempt: Run) {
+  go(edit attempt, :right, at => at.x > 8900)
+  go(edit attempt, :down, at => at.y > 2200)
+  go(edit attempt, :right, at => at.x > 10_300 and at.y == 2100)
+}
+
+pub fn leap_the_gap(edit attempt: Run) {
+  go(edit attempt, :left, at => at.x < -6000)
+  go(edit attempt, :jump, at => at.x < -13_500 and at.y == 0)
+}
+
+pub fn drop_down_the_gap(edit attempt: Run) {
+  go(edit attempt, :right, at => at.x > -11_500)
+  go(edit attempt, :down, at => at.y == hotel.vault_floor)
+}
+
+pub fn back_to_lobby(edit attempt: Run) {
   go(edit attempt, :left, at => at.x < 7800)
   go(edit attempt, :jump, at => at.x < -600)
 }

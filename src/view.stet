@@ -3,6 +3,7 @@ import extra/term_ui as ui
 import extra/tui { Frame, Style }
 import ./app { App }
 import ./figure
+import ./hints
 import ./ladders { Way }
 import ./picture { Picture, Rgb, terminal_color }
 import ./porter { Command, Porter }
@@ -82,7 +83,7 @@ fn status_bar(game: App) {
 }
 
 fn room_list(game: App) {
-  for room in Room.all {
+  for room in hints.order(game.attempt.shift) {
     ui.row(gap: 1, () => {
       ui.label(" {room.number()} ", style: room_badge(game, room))
       ui.label(words.room_report(game, room))

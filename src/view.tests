@@ -39,7 +39,7 @@ test "the clock waits for the first move, and the map has every hint in full" {
   var screen = Screen()
   screen.play("", 10)
   expect screen.text.contains("60.00") and screen.text.contains("1.80 m  72.0 kg")
-  expect Room.all.all(room => screen.text.contains(room.hint))
+  expect Room.all.all(room => screen.text.contains(hints.hint(:day, room)))
   screen.play("d", 30)
   expect screen.text.contains("59.00") and screen.text.contains("No room that way")
 }
@@ -144,9 +144,9 @@ test "M, P and Esc each stop the clock and show the map, and then go on" {
   screen.play("a", 3)
   screen.play(key, 10)
   expect screen.text.contains("59.90") and screen.line() == "Paused. Move to go on."
-  expect Room.all.all(room => screen.text.contains(room.hint))
+  expect Room.all.all(room => screen.text.contains(hints.hint(:day, room)))
   screen.play(key, 3)
-  expect screen.text.contains("59.80") and not screen.text.contains(Room.vault.hint)
+  expect screen.text.contains("59.80") and not screen.text.contains(hints.hint(:day, :vault))
   expect screen.game.attempt.moves.size == 1
 }
 
@@ -388,7 +388,7 @@ test "a fall to a door is said to knock him out and deliver its key, for as long
   }
 
   screen.follow(routes.fall_to_the_vault, until: 380)
-  expect screen.line() == "Room 1: {Room.mouse_hole.hint}"
+  expect screen.line() == "Room 1: {hints.hint(:day, :mouse_hole)}"
 }
 
 test "a jump before that fall makes it 8.296 m, and it too knocks him out and delivers the key" {
@@ -425,7 +425,7 @@ test "a giant in the vault can get out, so he's given the next hint" {
   giant = screen.game.attempt.porter
   expect giant.is_standing and giant.body.y == hotel.vault_floor and giant.body.height == 3600
   expect screen.game.attempt.has_delivered(:vault)
-  expect screen.line() == "Room 1: {Room.mouse_hole.hint}"
+  expect screen.line() == "Room 1: {hints.hint(:day, :mouse_hole)}"
 }
 
 test "once room 1 has its key and that news has gone, the line has room 2's hint" {
@@ -433,7 +433,7 @@ test "once room 1 has its key and that news has gone, the line has room 2's hint
   var screen = Screen()
   screen.follow(script, until: 225)
   expect screen.game.attempt.delivery_time(:mouse_hole) == 161
-  expect screen.line() == "Room 2: {Room.top_shelf.hint}"
+  expect screen.line() == "Room 2: {hints.hint(:day, :top_shelf)}"
 }
 
 // Each arrow that's drawn over the hotel, with its column and whether it's above his feet.
@@ -485,4 +485,12 @@ test "over a whole round, an arrow is at a ladder exactly when its key would tak
 
   // Each of the three places that has a ladder was offered both ways.
   expect seen.size == 6
+}
+
+test "the map lists the chosen shift's hints in full, in its own order" {
+  shift = each(Shift.all)
+  var screen = Screen(shift: shift)
+  if each(true, false) { screen.play(" m", 0) }
+  listed = hints.order(shift).map(room => " {room.number()}  {hints.hint(shift, room)}")
+  expect screen.text.lines()[17..22].join("\n") == listed.join("\n")
 }

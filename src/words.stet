@@ -1,6 +1,7 @@
 // What the game says to the player.
 import ./app { App }
 import ./body { Body }
+import ./hints
 import ./porter { Mishap }
 import ./rooms { Room }
 import ./run
@@ -35,8 +36,10 @@ spec fn is_at_a_dead_end(attempt: run.Run) -> Bool {
 }
 
 spec fn is_first_waiting(attempt: run.Run, room: Room) -> Bool {
-  not attempt.has_delivered(room)
-    and every other: Room { Int(other) >= Int(room) or attempt.has_delivered(other) }
+  order = hints.order(attempt.shift)
+  not attempt.has_delivered(room) and any i in 0..5 {
+    order[i] == room and every j in 0..i { attempt.has_delivered(order[j]) }
+  }
 }
 
 pub fn message(game: App) -> Text {
@@ -47,10 +50,11 @@ pub fn message(game: App) -> Text {
 
   claim if result == stuck_message { is_at_a_dead_end(game.attempt) }
 
-  // With nothing else to report, it has the hint for the first room that's still waiting.
+  // With nothing else to report, it has the hint for the first room that's still waiting, in
+  // the shift's own order.
   claim every room: Room {
     if has_nothing_to_report(game) and is_first_waiting(game.attempt, room) {
-      result == "Room {room.number()}: {room.hint}"
+      result == "Room {room.number()}: {hints.hint(game.attempt.shift, room)}"
     }
   }
 
@@ -76,7 +80,7 @@ fn verdict(game: App) -> Text {
 }
 
 pub fn room_report(game: App, room: Room) -> Text {
-  tick = game.attempt.delivery_time(room) else return room.hint
+  tick = game.attempt.delivery_time(room) else return hints.hint(game.attempt.shift, room)
   "Delivered at {timing(game, room, tick)}"
 }
 
@@ -111,9 +115,11 @@ fn advice(game: App) -> Text {
     some(:refused(room, reason)) => excuse(room, reason)
     some(:mishap(mishap)) => explain(mishap, game.attempt.porter.body)
     none => {
-      next = Room.all.first_where(room => not game.attempt.has_delivered(room))
+      shift = game.attempt.shift
+      order = hints.order(shift)
+      next = order.first_where(room => not game.attempt.has_delivered(room))
         else panic("a run ends at its last key")
-      "Room {next.number()}: {next.hint}"
+      "Room {next.number()}: {hints.hint(shift, next)}"
     }
   }
 }

@@ -127,7 +127,8 @@ test "over a whole round, each room's hint is shown while it's next, and no othe
   var game = routes.new_game(), hinted = List<(Int, Int)>()
   for tick in 1..whole_round.now {
     routes.follow(edit game, script, until: tick)
-    room = Room.all.first_where(each => message(game).contains(each.hint)) else continue
+    room =
+      Room.all.first_where(each => message(game).contains(hints.hint(:day, each))) else continue
     hinted.push_unique((game.attempt.deliveries.size, room.number()))
   }
 
@@ -190,4 +191,26 @@ test "a porter who's too tall for room 5 and too small to get out is told so, an
 test "a porter whom room 5 will take isn't told that he's stuck on his way to it" {
   lines = lines_of(:fussy_guests, routes.for_gold(:fussy_guests), 1, 1490)
   expect not lines.any(((_, line)) => line.contains("too small to get out"))
+}
+
+test "on each shift, the line has that shift's hints in their order" {
+  // A hint is missing where the next key comes before the news of the last has gone.
+  (shift, numbers) = each<(Shift, List<Int>)>(
+    (:night, [3, 1, 2, 4]),
+    (:countdown, [5, 4, 3, 2, 1]),
+    (:fussy_guests, [4, 2, 3, 1, 5]),
+  )
+  var shown = List<Text>()
+  for (_, line) in lines_of(shift, routes.for_gold(shift), 1, 1500) {
+    if line.cut(':').0.size == "Room 1".size { shown.push_unique(line) }
+  }
+
+  expect shown == numbers.map(number => "Room {number}: {hints.hint(shift, Room.all[number - 1])}")
+}
+
+test "on Fussy guests, a giant is told to break the boards, both before room 4 and after it" {
+  lines = lines_of(:fussy_guests, [(0, :left), (13, :jump), (42, :down)], 1, 200)
+  expect lines.map(
+    ((tick, line)) => (tick, line.lower_ascii().contains("break the boards as a giant"))
+  ) == [(1, true), (42, false), (102, true)]
 }
