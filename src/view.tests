@@ -86,7 +86,7 @@ test "a whole round can be played on the arrow keys" {
   }
 
   screen.play("", 60)
-  expect screen.game.attempt == planned and screen.text.contains("Every key delivered in")
+  expect screen.game.attempt == planned and screen.text.contains("Every key in 40.40 s")
 }
 
 test "the letters steer as the arrows do, and any other key does nothing" {
@@ -414,7 +414,7 @@ test "a porter who can't jump out of the vault is told so, and his run counts if
   }
 
   screen.run_out_the_clock()
-  expect screen.line().starts_with("Time's up, with 2 of 5 keys delivered. A new best!")
+  expect screen.line().starts_with("Time's up, with 2 of 5 keys. Bronze takes all 5. A new best!")
   expect screen.game.unsaved.get(:day)?.deliveries.map(delivery => (delivery.room, delivery.tick))
     == [(:balcony, 197), (:vault, 240)]
 }

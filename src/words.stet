@@ -2,6 +2,7 @@
 import ./app { App }
 import ./body { Body }
 import ./hints
+import ./medals
 import ./porter { Mishap }
 import ./rooms { Room }
 import ./run
@@ -71,11 +72,18 @@ pub fn message(game: App) -> Text {
   }
 }
 
+// With what follows it on the line, this only just fits in 80 columns.
 fn verdict(game: App) -> Text {
-  if game.attempt.is_complete() {
-    "Every key delivered in {seconds(game.attempt.now)} s."
-  } else {
-    "Time's up, with {game.attempt.deliveries.size} of {Room.all.size} keys delivered."
+  (keys, all) = (game.attempt.deliveries.size, Room.all.size)
+  medal = medals.earned_by(game.attempt)
+    else return "Time's up, with {keys} of {all} keys. Bronze takes all {all}."
+
+  earned = "Every key in {seconds(game.attempt.now)} s: {medal.name}."
+  times = medals.times(game.attempt.shift)
+  match medal {
+    :bronze => "{earned} Silver takes {times.silver} s."
+    :silver => "{earned} Gold takes {times.gold} s."
+    :gold => earned
   }
 }
 

@@ -214,3 +214,35 @@ test "on Fussy guests, a giant is told to break the boards, both before room 4 a
     ((tick, line)) => (tick, line.lower_ascii().contains("break the boards as a giant"))
   ) == [(1, true), (42, false), (102, true)]
 }
+
+test "the verdict names the medal and what the next one takes, within 80 columns" {
+  (shift, late_by, said) = each<(Shift, Int, Str)>(
+    (:day, 0, "Every key in 31.57 s: gold."),
+    (:day, 103, "Every key in 35.00 s: gold."),
+    (:day, 104, "Every key in 35.03 s: silver. Gold takes 35 s."),
+    (:day, 313, "Every key in 42.00 s: silver. Gold takes 35 s."),
+    (:day, 314, "Every key in 42.03 s: bronze. Silver takes 42 s."),
+    (:day, 854, "Time's up, with 4 of 5 keys. Bronze takes all 5."),
+    (:night, 0, "Every key in 44.70 s: gold."),
+    (:night, 80, "Every key in 47.37 s: silver. Gold takes 46 s."),
+    (:night, 320, "Every key in 55.37 s: bronze. Silver takes 53 s."),
+    (:countdown, 0, "Every key in 49.00 s: gold."),
+    (:countdown, 80, "Every key in 51.67 s: silver. Gold takes 51 s."),
+    (:countdown, 240, "Every key in 57.00 s: bronze. Silver takes 56 s."),
+    (:fussy_guests, 0, "Every key in 49.67 s: gold."),
+    (:fussy_guests, 80, "Every key in 52.33 s: silver. Gold takes 51 s."),
+    (:fussy_guests, 240, "Every key in 57.67 s: bronze. Silver takes 56 s."),
+  )
+  script = routes.for_gold(shift)
+
+  // It's this run's medal, even if the best run has a better one.
+  (best, ending) =
+    each((none, "A new best! R races its ghost."), (some(routes.gold_run(shift)), "R tries again."))
+  var game = routes.new_game(best, shift)
+  routes.follow(
+    edit game,
+    if late_by == 0 { script } else { routes.delayed(script, late_by) },
+    1800,
+  )
+  expect message(game) == "{said} {ending}" and message(game).char_count() <= 80
+}
