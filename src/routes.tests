@@ -176,7 +176,8 @@ pub fn for_gold(shift: Shift) -> Script {
 // A jump on the spot starts the clock, and then every move comes that many ticks later.
 pub fn delayed(script: Script, ticks: Int) -> Script {
   jump: Script = [(0, :jump)]
-  jump + script.map(((tick, command)) => (tick + ticks, command))
+  later = script.map(((tick, command)) => (tick + ticks, command))
+  jump + later.filter(((tick, _)) => tick < run.time_limit)
 }
 
 // Returns the finished run.

@@ -166,6 +166,9 @@ fn paint_draft(edit canvas: Picture, draft: Draft, now: Size) {
 
   if draft is :vent {
     grate = Rect(area.left, area.right, -150, 0)
-    canvas.paint(grate, (x, _) => if x.floor_mod(280) < 140 { 0xc8d8e0 } else { stone })
+
+    // On the map its bars are finer than a pixel, and it could vanish if every pixel missed them.
+    is_solid = canvas.length(140) == 0
+    canvas.paint(grate, (x, _) => if is_solid or x.floor_mod(280) < 140 { 0xc8d8e0 } else { stone })
   }
 }

@@ -10,3 +10,9 @@ test "a floor is painted only while it's there to stand on" {
   paint_floors(edit canvas, ground)
   expect (canvas.get(canvas.column(x), canvas.row(y)) == color_of(material)) == is_whole
 }
+
+test "the vent's grate shows on the map, however few rows that has" {
+  var canvas = Picture(80, each(12..=16), camera.whole_hotel, stone)
+  paint_draft(edit canvas, :vent, 0)
+  expect canvas.get(canvas.column(8900), canvas.row(0)) == 0xc8d8e0
+}

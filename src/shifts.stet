@@ -13,6 +13,8 @@ pub table Shift | title: Str     | starting_height: Height {
 // The key that chooses a shift, and what `--shift` calls it.
 pub type Number = Int where 1 <= it <= 4
 
+pub fn Shift.number(self) -> Number { Int(self) + 1 }
+
 pub fn numbered(number: Number) -> Shift { Shift.all[number - 1] }
 
 // Why a door won't take its key. The heights are in millimeters.

@@ -10,10 +10,13 @@ import ./porter { Command, Porter }
 import ./rooms { Room }
 import ./run
 import ./scenery
-import ./shifts
+import ./shifts { Shift }
 import ./words
 
-const key_help = "←→ run  Space jump  ↑ climb  ↓ stop or go down  M map  R restart  Q quit"
+fn key_help(game: App) -> Text {
+  other = if game.is_between_runs() { "1-4 shift" } else { "M map" }
+  "←→ run  Space jump  ↑ climb  ↓ stop or go down  {other}  R restart  Q quit"
+}
 
 table command_for(key: tui.Key) -> Command? {
   :left or :char('a') or :char('A')  => :left
@@ -29,11 +32,13 @@ pub fn show(edit game: App) {
   ui.intercept_keys(event => event is :key(key, :plain) and press(edit game, key))
   if ui.every("tick", app.tick_time) { game.advance_to(ui.elapsed()) }
 
+  shift = game.attempt.shift
   status_bar(game)
+  if game.is_between_runs() { shift_list(game) } else { beside_medal_times(shift.title, shift) }
   ui.canvas((edit frame) => draw_hotel(edit frame, game))
   if game.phase is not :running { room_list(game) }
   ui.label(words.message(game), style: Style { bold: true }, align: :center)
-  ui.label(key_help, style: Style { dim: true }, align: :center)
+  ui.label(key_help(game), style: Style { dim: true }, align: :center)
 }
 
 // Returns whether the key is one of the game's.
@@ -79,6 +84,32 @@ fn status_bar(game: App) {
     if body.posture is :squeezing { ui.label("squeezing") }
     ui.spacer()
     ui.label(words.heading(game), style: Style { bold: true })
+  })
+}
+
+// This keeps to three rows, since each one makes the map smaller.
+fn shift_list(game: App) {
+  chosen = game.attempt.shift
+  ui.row(() => for shift in Shift.all { shift_label(game, shift) })
+  ui.label(" {words.rule(chosen)}")
+  beside_medal_times(words.best_run(game), chosen)
+}
+
+// The brackets mark the chosen shift on a terminal that has no colors.
+fn shift_label(game: App, shift: Shift) {
+  text = "{shift.number()} {words.standing(game, shift)}"
+  if shift == game.attempt.shift {
+    ui.label("[{text}]", style: badge(0xffffff))
+  } else {
+    ui.label(" {text} ")
+  }
+}
+
+fn beside_medal_times(text: Str, shift: Shift) {
+  ui.row(() => {
+    ui.label(" {text}", style: Style { bold: true })
+    ui.spacer()
+    ui.label(words.medal_times(shift))
   })
 }
 

@@ -2,8 +2,8 @@
 import ./geometry { Rect }
 import ./ghost
 import ./hotel
+import ./records { Records }
 import ./routes
-import ./shifts { Shift }
 
 type Screen { game: App, session: ui.Session, text: Text = "" }
 
@@ -493,4 +493,93 @@ test "the map lists the chosen shift's hints in full, in its own order" {
   if each(true, false) { screen.play(" m", 0) }
   listed = hints.order(shift).map(room => " {room.number()}  {hints.hint(shift, room)}")
   expect screen.text.lines()[17..22].join("\n") == listed.join("\n")
+}
+
+// The rows between the status bar and the map, with single spaces between their words.
+fn Screen.shift_rows(self, count: Int) -> List<Text> {
+  @text.lines()[1..1 + count].map(line => line.words().list().join(" "))
+}
+
+test "before a run, it lists the shifts, and the chosen one's rule, best run and medal times" {
+  var bests = Records()
+  bests.put(routes.played(:day, routes.straight_to_room_1))
+  bests.put(routes.gold_run(:night))
+  bests.put(routes.played(:fussy_guests, routes.delayed(routes.for_gold(:fussy_guests), 240)))
+  var screen = Screen { game: App(bests, :night), session: ui.Session.new((80, 24)) }
+  (key, expected) = each<(Str, List<Text>)>(
+    (
+      "1",
+      [
+        "[1 Day: 1 key] 2 Night: gold 3 Countdown: - 4 Fussy guests: bronze",
+        "Any order, any size. You start at 1.8 m.",
+        "Best: 1 key in 5.37 s, no medal. Gold 35 s, silver 42 s, bronze for all keys.",
+      ],
+    ),
+    (
+      "2",
+      [
+        "1 Day: 1 key [2 Night: gold] 3 Countdown: - 4 Fussy guests: bronze",
+        "Any order, any size. You start at 55 cm.",
+        "Best: 5 keys in 44.70 s, gold. Gold 46 s, silver 53 s, bronze for all keys.",
+      ],
+    ),
+    (
+      "3",
+      [
+        "1 Day: 1 key 2 Night: gold [3 Countdown: -] 4 Fussy guests: bronze",
+        "The keys go in the order 5, 4, 3, 2, 1.",
+        "No best run yet. Gold 51 s, silver 56 s, bronze for all keys.",
+      ],
+    ),
+    (
+      "4",
+      [
+        "1 Day: 1 key 2 Night: gold 3 Countdown: - [4 Fussy guests: bronze]",
+        "Be 15 cm or less at room 1, 80 cm or more at room 2, 60 cm or less at room 5.",
+        "Best: 5 keys in 57.67 s, bronze. Gold 51 s, silver 56 s, bronze for all keys.",
+      ],
+    ),
+  )
+  screen.render()
+  screen.play(key, 0)
+  expect screen.shift_rows(3) == expected and screen.text.contains("1-4 shift")
+}
+
+test "after a run, the list has the better of it and the old best, and the ghost is the old best" {
+  (old_delay, delay, lead) =
+    each((104, 103, "0.03 s ahead of the ghost"), (103, 104, "0.03 s behind the ghost"))
+  route = routes.for_gold(:day)
+  var screen = Screen(best: routes.played(:day, routes.delayed(route, old_delay)))
+  screen.follow(routes.delayed(route, delay), until: run.time_limit)
+  rows = screen.shift_rows(3)
+  expect rows[0] == "[1 Day: gold] 2 Night: - 3 Countdown: - 4 Fussy guests: -"
+  expect rows[2].starts_with("Best: 5 keys in 35.00 s, gold.") and screen.text.count(lead) == 5
+}
+
+test "in a run or a pause, it names the shift, and compares him with that shift's ghost alone" {
+  shift = each(Shift.all)
+  var screen = Screen(best: routes.gold_run(:countdown), shift: shift)
+  screen.follow(routes.for_gold(shift), until: 206)
+  if each(true, false) { screen.play("m", 0) }
+  expect screen.shift_rows(1)[0].starts_with("{shift.title} Gold")
+  expect Shift.all.count(other => screen.text.contains(other.title)) == 1
+  expect screen.text.contains("best: 5 keys in 49.00") == (shift is :countdown)
+  expect screen.text.contains("the ghost") == (shift is :countdown)
+}
+
+test "with the longest words, it all fits in 80 by 24, and the map has every room and the porter" {
+  (delays, standing) = each(([400, 320, 240, 240], ": bronze"), ([880, 480, 400, 320], ": 4 keys"))
+  var bests = Records()
+  for shift in Shift.all {
+    late_by = delays[Int(shift)]
+    bests.put(routes.played(shift, routes.delayed(routes.for_gold(shift), late_by)))
+  }
+
+  var screen = Screen { game: App(bests, each(Shift.all)), session: ui.Session.new((80, 24)) }
+  screen.render()
+  expect screen.shift_rows(1)[0].count(standing) == 4
+  expect not screen.text.contains("…") and screen.text.lines()[23].contains("Q quit")
+  map = screen.text.lines()[4..17].join("\n")
+  expect ["1", "2", "3", "4", "5", "you"].all(label => map.count(label) == 1)
+  expect not "<>^v".chars.any(arrow => map.contains("{arrow}"))
 }

@@ -6,7 +6,7 @@ import ./medals
 import ./porter { Mishap }
 import ./rooms { Room }
 import ./run
-import ./shifts { Refusal }
+import ./shifts { Refusal, Shift }
 
 const stuck_message = "You're too small to get out of the vault. R starts again."
 
@@ -101,13 +101,44 @@ fn timing(game: App, room: Room, tick: Int) -> Text {
   "{time}, {seconds((tick - ghost_tick).abs())} s {side} the ghost"
 }
 
+fn score(best: run.Run?) -> Text? {
+  deliveries = (try best).deliveries
+  "{deliveries.size.with_noun("key", "keys")} in {seconds((try deliveries.last()).tick)}"
+}
+
+// Between runs, the best one is with the list of shifts instead.
 pub fn heading(game: App) -> Text {
-  to_beat = game.to_beat.get(game.attempt.shift)
-  if game.phase is not :ready and to_beat is some(best) and best.deliveries.last() is some(last) {
-    return "best: {best.deliveries.size.with_noun("key", "keys")} in {seconds(last.tick)}"
+  if not game.is_between_runs() and score(game.best(game.attempt.shift)) is some(best) {
+    return "best: {best}"
   }
 
   "THE SHRINKING CORRIDOR"
+}
+
+pub table rule(shift: Shift) -> Str {
+  :day          => "Any order, any size. You start at 1.8 m."
+  :night        => "Any order, any size. You start at 55 cm."
+  :countdown    => "The keys go in the order 5, 4, 3, 2, 1."
+  :fussy_guests => "Be 15 cm or less at room 1, 80 cm or more at room 2, 60 cm or less at room 5."
+}
+
+// A shift's name and its medal, or short of one, how many keys its best run delivered.
+pub fn standing(game: App, shift: Shift) -> Text {
+  best = game.best(shift) else return "{shift.title}: -"
+  medal =
+    game.medal(shift) else return "{shift.title}: {best.deliveries.size.with_noun("key", "keys")}"
+  "{shift.title}: {medal.name}"
+}
+
+pub fn best_run(game: App) -> Text {
+  shift = game.attempt.shift
+  best = score(game.best(shift)) else return "No best run yet."
+  "Best: {best} s, {game.medal(shift)?.name else "no medal"}."
+}
+
+pub fn medal_times(shift: Shift) -> Text {
+  times = medals.times(shift)
+  "Gold {times.gold} s, silver {times.silver} s, bronze for all keys."
 }
 
 fn advice(game: App) -> Text {
