@@ -9,14 +9,17 @@ import ./records { Records }
 import ./run { Move, Run }
 import ./shifts { Shift }
 
-data Saved { ghosts: Map<Shift, List<Move>> }
+data Saved {
+  day: List<Move>? = none,
+  night: List<Move>? = none,
+  countdown: List<Move>? = none,
+  fussy_guests: List<Move>? = none,
+}
 
 Saved is Json {
   is_saved = true
   version = 2
-  fn upgrade(take old: SavedV1) -> Saved {
-    Saved { ghosts: Map.of_pairs([(Shift.day, old.moves)]) }
-  }
+  fn upgrade(take old: SavedV1) -> Saved { Saved { day: old.moves } }
 }
 
 // This is a file from before there were shifts.
@@ -33,10 +36,19 @@ pub fn usual_path() -> Path {
 }
 
 fn decode(contents: [u8]?) -> Saved {
-  if contents is some(text) { json.decode_saved<Saved>(text) } else { Saved { ghosts: Map() } }
+  if contents is some(text) { json.decode_saved<Saved>(text) } else { Saved {} }
 }
 
-fn Saved.best(self, shift: Shift) -> Run? { ghost.replay(shift, try @ghosts.get(shift)) }
+fn Saved.moves(self, shift: Shift) -> List<Move>? {
+  match shift {
+    :day => @day
+    :night => @night
+    :countdown => @countdown
+    :fussy_guests => @fussy_guests
+  }
+}
+
+fn Saved.best(self, shift: Shift) -> Run? { ghost.replay(shift, try @moves(shift)) }
 
 pub data MissingFolder { name: Text }
 
@@ -47,8 +59,9 @@ pub fn load(path: Path) -> Records {
     return Records()
   }
 
+  saved = decode(contents)
   var bests = Records()
-  for shift, moves in decode(contents).ghosts { bests.put(ghost.replay(shift, moves)) }
+  for shift in Shift.all { bests.put(saved.best(shift) else continue) }
   bests
 }
 
@@ -88,12 +101,15 @@ fn better_of(contents: [u8]?, attempt: Run) -> List<u8> {
 }
 
 fn with_ghost(saved: Saved, attempt: Run) -> Saved {
-  claim result.ghosts.get(attempt.shift) == attempt.moves
-  claim every other: Shift {
-    if other != attempt.shift { result.ghosts.get(other) == saved.ghosts.get(other) }
+  claim every shift: Shift {
+    result.moves(shift)
+      == if shift == attempt.shift { some(attempt.moves) } else { saved.moves(shift) }
   }
 
-  var ghosts = copy saved.ghosts
-  ghosts[attempt.shift] = attempt.moves
-  Saved { ghosts }
+  match attempt.shift {
+    :day => Saved { ..saved, day: attempt.moves }
+    :night => Saved { ..saved, night: attempt.moves }
+    :countdown => Saved { ..saved, countdown: attempt.moves }
+    :fussy_guests => Saved { ..saved, fussy_guests: attempt.moves }
+  }
 }

@@ -66,9 +66,9 @@ test "a file that isn't a ghost is refused, and left alone" {
     "shopping list",
     `{}`,
     `{"moves":[{"tick":1801,"command":"left"}]}`,
-    `{"stet_version":2,"ghosts":[["night",[{"tick":1801,"command":"left"}]]]}`,
-    `{"stet_version":2,"ghosts":[["weekend",[]]]}`,
-    `{"stet_version":2,"ghosts":[["night",[]],["night",[]]]}`,
+    `{"stet_version":2,"night":[{"tick":1801,"command":"left"}]}`,
+    `{"stet_version":2,"weekend":[]}`,
+    `{"stet_version":2,"night":[],"night":[]}`,
   )
   Fs.files["ghost.json"] = copy contents.bytes
   expect load("ghost.json") fails json.Error { .. }
@@ -83,8 +83,8 @@ test "a crash or a failing disk leaves the old ghost or the new one" {
   // The old ghost stops at its door, which makes it cheaper to replay in each simulated run.
   slow = `{"moves":[{"tick":5,"command":"right"},{"tick":28,"command":"jump"},`
     + `{"tick":170,"command":"down"}]}`
-  quick = `{"stet_version":2,"ghosts":[["day",[{"tick":0,"command":"right"},`
-    + `{"tick":23,"command":"jump"}]]]}`
+  quick =
+    `{"stet_version":2,"day":[{"tick":0,"command":"right"},` + `{"tick":23,"command":"jump"}]}`
   io.save("ghost.json", slow)
   simulate(() => sim.with_crashes(() => {
     save_if_best("ghost.json", quick_run) catch _ {}
