@@ -224,7 +224,13 @@ fn App.tick(edit self) {
   @camera.glide_toward(camera.following(@attempt.porter))
   if edit @rival is some(rival) { rival.tick() }
   if @attempt.is_over() { @phase = :over }
-  if @has_set_record() { @unsaved.put(@attempt) }
+  if @has_set_record() {
+    @unsaved.put(@attempt)
+    if @to_beat.get(@attempt.shift) is some(beaten) {
+      proof medals.a_record_keeps_the_medal(beaten, @attempt)
+    }
+  }
+
   if news is some(event) { @announce(event) }
 }
 
