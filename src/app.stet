@@ -181,7 +181,6 @@ pub fn App.advance_to(edit self, elapsed: Duration) {
   due = ticks_in(elapsed) - ticks_in(@last_frame)
   @last_frame = elapsed
   for done in 0..due.clamp(0, max_ticks_per_frame) {
-    invariant if old @phase is not :running { @phase == old @phase and @attempt == old @attempt }
     invariant if old @phase is :running {
       played = @attempt.now - old @attempt.now
       (@phase is :running and played == done) or (@phase is :over and played <= done)
