@@ -2,13 +2,13 @@
 
 A game for the terminal. You're a hotel porter with five keys and one minute, and the corridor really does get smaller: walk to its far end and you're a quarter of your height. The cellar below it and the air duct above it leave your size alone. So go out by the corridor and back by a passage to stay tiny, or loop the other way to become a giant.
 
-Giants leap the gap and crash through floors. Tiny porters squeeze into the mouse hole, ride drafts and fall unhurt. Your best run comes back as a ghost to race.
+Giants leap the gap and crash through floors. Tiny porters squeeze into the mouse hole, ride drafts and fall unhurt. There are four shifts, and your best run of each comes back as a ghost to race.
 
     stet build
     tmp/main
-    tmp/main --ghost mine.json
+    tmp/main --ghost mine.json --shift 3
 
-It looks best in a true-color terminal of at least 80 by 24. The best run is kept in the file that `--ghost` names, or else in shrinking-corridor/ghost.json under `$XDG_STATE_HOME` or ~/.local/state. If you name a file in a folder that doesn't exist, the game says so and won't start.
+It looks best in a true-color terminal of at least 80 by 24. All four best runs are kept in the file that `--ghost` names, or else in shrinking-corridor/ghost.json under `$XDG_STATE_HOME` or ~/.local/state. If you name a file in a folder that doesn't exist, the game says so and won't start. A file from before there were shifts holds Day's best, but once this game has saved a record there, the older game can't read it.
 
 | Key | What it does |
 |-|-|
@@ -17,11 +17,26 @@ It looks best in a true-color terminal of at least 80 by 24. The best run is kep
 | ↑ or W | Climb a nearby ladder, or else jump |
 | ↓ or S | Go down a nearby ladder, or else stop |
 | M, P or Esc | Pause, and see the map with a hint for each room |
-| R | Start again |
+| 1 to 4 | Choose a shift, before the clock starts or after a run ends |
+| R | Start the same shift again |
 | Q | Quit |
 
+## Shifts and medals
+Each shift has the same hotel, starting place, five doors and minute, and its own hints and ghost. The rules of size, walls, floors, falls and drafts hold on all of them. The game opens on Day, or on the shift that `--shift` names.
+
+| Shift | Starting height | Its rule | Silver | Gold |
+|-|-|-|-|-|
+| 1 Day | 1.8 m | Any order, any size. | 42 s | 35 s |
+| 2 Night | 55 cm | Any order, any size. | 53 s | 46 s |
+| 3 Countdown | 1.8 m | The keys go in the order 5, 4, 3, 2, 1. | 56 s | 51 s |
+| 4 Fussy guests | 3.6 m | Room 1 takes its key only at 15 cm or less, room 2 at 80 cm or more, and room 5 at 60 cm or less. | 56 s | 51 s |
+
+A guest judges your full height, even if you're squeezing. A door that refuses you goes on waiting, and the bottom line says why.
+
+All five keys earn bronze, and finishing in the table's time or less earns silver or gold. A shift's medal is that of its best run.
+
 ## What's proved
-These hold for every tick of a run, whatever you press.
+These hold for every tick of a run, on every shift, whatever you press.
 
 **Size**
 - If you stay in the corridor and come back to the same place, you're exactly as tall as you were. You're in it at any level from its carpet to the floor of the duct, even in the lobby or in midair.
@@ -46,28 +61,34 @@ These hold for every tick of a run, whatever you press.
 - At 60 cm or less, any draft that you're in pushes you its way. Outside the drafts, the air is still.
 
 **Keys and the ghost**
-- A key is delivered exactly when you stand at a door that's waiting for it, and never counts twice. You can't stand on a shelf that has just broken.
-- A ghost that's given a run's moves is the same as that run after each move and each tick. The one that you race has the best run's moves, and keeps time with you.
-- One run beats another exactly when it has more keys, or as many with an earlier last one. Nothing swaps the best run for a worse one, and starting again after a record makes it the best.
-- Only a finished run with at least one key is saved, and nothing else writes a file. A save keeps what's in the file unless the new run beats it, and otherwise writes exactly the new run's moves. Reading and writing the file, and replaying it to find its score, are only tested.
+- A key is delivered exactly when you stand at a door that's waiting for it and the shift's rule allows it, and never counts twice. You can't stand on a shelf that has just broken.
+- A ghost that's given a run's moves is the same as that run after each move and each tick. The one that you race has the moves of the chosen shift's best run, plays by that shift's rule, and keeps time with you.
+- One run beats another exactly when it has more keys, or as many with an earlier last one. Nothing swaps a shift's best run for a worse one, and starting again after a record makes it the best.
+- Only a finished run with at least one key is saved, and nothing else writes a file. A save keeps what's in the file unless the new run beats its own shift's. Otherwise it writes exactly the new run's moves for that shift, and the other shifts' as they were. Reading and writing the file, and replaying it to find its score, are only tested.
+
+**Shifts and medals**
+- A run has a medal exactly when it has delivered five keys, and which one goes by the time of the last, as the table says.
+- While the game is open, a run on one shift never changes another shift's best, and no shift's medal is lost or gets worse. A run that beats another never has a lesser medal, so the same goes for a save.
+- Choosing a shift does nothing in a run or a pause. Otherwise it leaves that shift ready to start, and keeps every shift's best, and every record that's waiting to be saved. Nothing else changes the shift.
 
 **The bottom line**
 - While the clock runs and you're knocked out, it begins with "Knocked out!".
-- If it says that you're too small to get out of the vault, no keys can get your feet as high as the cellar's floor again, short of starting over.
-- While the clock runs, if there's no news and you're neither knocked out nor stuck, it has the hint for the first room that's still waiting. That news goes after two seconds is only tested.
+- If it says that you're too small to get out of the vault, no keys can get your feet as high as the cellar's floor again, short of starting over, and room 5 has its key or would refuse you.
+- While the clock runs, if there's no news and you're neither knocked out nor stuck, it has the shift's hint for the first room that's still waiting, in the order of its hints. That news goes after two seconds is only tested.
 
 **The clock**
 - While you play, it stays within a thirtieth of a second of real time, as long as each frame takes under a fifth of a second. It stands still while the game is waiting or paused.
 
 ## What's only tested
-- The course itself, and how fast he runs, jumps, falls and climbs, and how hard the drafts blow. The proofs take those as they're written. The hints lead to all five rooms with time to spare, and only a large porter clears the gap.
-- That each key does what the table says, in either case, and that other letters and digits do nothing.
+- The course itself, and how fast he runs, jumps, falls and climbs, and how hard the drafts blow. The proofs take those, and each shift's starting height, as they're written. Each shift's hints lead to all five rooms with five seconds to spare, and only a large porter clears the gap.
+- That each key does what the table says, in either case, and that other letters and digits do nothing. That `--shift` opens its shift, and refuses any other.
 - That a ghost's tick makes all the moves that are due, and that loading one plays it to its end.
-- That old ghosts still do what they did. Two saved runs in src/old_ghosts are replayed tick for tick, and so is random play at nine sizes all over the hotel.
-- That a record does get saved, and is raced in the next game. The file survives other games that save at the same time, crashes and a failing disk.
+- That old ghosts still do what they did. Six saved runs in src/old_ghosts, with every shift among them, are replayed tick for tick, and so is random play at nine sizes all over the hotel.
+- That a record does get saved, even if you choose another shift while its save is failing, and is raced in the next game. That an older file is read as Day's best. The file survives other games that save at the same time, crashes and a failing disk.
 - That the clock is told the time at each frame, and which keys start and pause it.
 - That the bottom line does tell you when you're stuck, gives the key of a fall that knocked you out, and fits in 80 columns when it does.
+- That the bottom line says which room is next or what height a guest wants, and what the verdict says of medals.
 - That the game won't start if the ghost's folder is missing.
-- The screen, including where the player, the ghost and the floors are painted, that the bottom line is drawn, and that an arrow shows at a ladder in reach.
+- The screen, including the list of shifts, that it fits in 80 by 24, where the player, the ghost and the floors are painted, that the bottom line is drawn, and that an arrow shows at a ladder in reach.
 
 The proofs say nothing about a call that panics. Arithmetic and indexes that aren't proved safe are checked at run time.
