@@ -102,6 +102,11 @@ pub fn App.has_set_record(self) -> Bool {
 
 // A shift's best run, which may be the one that has just ended.
 pub fn App.best(self, shift: Shift) -> read Run? {
+  spec held = @to_beat.get(shift)
+  spec is_record =
+    @attempt.shift == shift and @attempt.is_over() and ghost.is_record(@attempt, held)
+  claim if is_record { result == @attempt } else { result == held }
+
   if shift == @attempt.shift and @has_set_record() { @attempt } else { @to_beat.get(shift) }
 }
 
