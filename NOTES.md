@@ -1,9 +1,7 @@
 # Notes
 
 ## Open questions
-1. The list of shifts shows "their keys and medals". Are those the keys that choose them, or the keys that were delivered? It shows both: each shift's number, and its medal or else how many keys its best run delivered.
-2. What does the verdict say of a run with no medal? Bronze has no time, so it says that bronze takes all five keys.
-3. If he's stuck in the vault and stands at room 5's door, which refuses him, which does the line say? That he's stuck, since a refusal is news like a broken shelf's, and being stuck comes before that.
+1. What does B do to a record that the run has just set? Its seconds "never happened", but by rules 7 and 11 a worse run never replaces my best and I never lose a medal. So the record stays and is saved, and the run that goes on has to beat it. By rule 7 it's also the ghost from then on, in place of the one that I was racing.
 
 ## Rules that must always hold
 1. Walking a stretch of corridor and returning along it gives me back exactly the size I had, even if I use a service passage in between.
@@ -18,13 +16,15 @@
 10. The game never tells me that I'm stuck when I can get out.
 11. A run on one shift never changes another shift's best, and I never lose a medal.
 12. A door takes its key exactly when I stand at it, it's waiting, and the shift's rule allows it.
+13. After B, the run goes on exactly as it would have from that tick if I'd never made the dropped moves.
+14. B never changes the shift, and never moves the clock forward.
 
 ## Other rules
 - He weighs 72 kg at 1.8 m, and his weight goes with the cube of his height. Larger porters run faster and jump higher.
 - Squeezing takes him down to three fifths of his height, and of his speed while he's on his feet. It doesn't make him narrower, so a hatch judges him by his width.
 - The corridor won't take him below 25 mm. He stops there, and can walk back.
 - A shelf holds 20 kg, and is mended four seconds after it breaks. The boards over the vault hold 250 kg, and stay broken. He can pass through either from below or from the side, and neither feels his weight while he's going up.
-- The vault has no ladder, and a porter under 2.22 m can't jump out of it. Once he's past saving by a late jump from the cellar's edge, and room 5 has its key or would refuse him, the bottom line says that he's too small to get out and that R starts again. Only news of a key or a knockout comes before that. The clock runs on, and the run counts if he waits for its end.
+- The vault has no ladder, and a porter under 2.22 m can't jump out of it. Once he's past saving by a late jump from the cellar's edge, and room 5 has its key or would refuse him, the bottom line says that he's too small to get out and that R starts again. Only news of a key or a knockout comes before that, and not room 5's refusal. The clock runs on, and the run counts if he waits for its end.
 - A fall of over 3 m knocks out anyone over 60 cm for three seconds, and the run goes on. A floor that gives way, even at its edge, or a ladder that he grabs, breaks the fall.
 - Drafts push anyone under about 90 cm, and the smaller he is, the more. The vent lifts him only under about 42 cm.
 - A key is delivered when he stands at its door, even if he's knocked out there. Only Countdown has an order.
@@ -33,8 +33,11 @@
 - While he plays, the bottom line has the hint for the first room that's still waiting, unless there's news. That goes by the shift's own order, as the map's list does: 1 to 5 on Day, 3, 1, 2, 4, 5 on Night, 5 to 1 on Countdown, and 4, 2, 3, 1, 5 on Fussy guests. Following the hints leaves five seconds to spare. An arrow shows at a ladder that ↑ or ↓ would take him to, but not once he has taken it or while he's knocked out.
 - While he's knocked out, the bottom line says so in place of any other news. If that fall delivered a key, it also gives the room, the time and the lead over the ghost, within 80 columns.
 - The clock starts at the first move, and stops while the game is paused or suspended. A frame that takes over a fifth of a second counts as only that, so a stall doesn't use up the minute.
+- B works in a run, in a pause and after the end, and the line of keys names it then. It leaves an ordinary pause 90 ticks earlier, with the ghost at that tick too. Moves made at that tick or later are dropped, and any news goes. With 90 ticks or fewer on the clock it does what R does, and before the clock starts it does nothing.
+- A run in which he went back counts like any other, by its own clock, and is saved without the dropped moves.
 - Keys 1 to 4 leave a shift ready to start, before the clock starts or after a run ends. In a run or a pause they do nothing. R keeps the shift.
-- Before and after a run, the screen lists the shifts, with the chosen one's rule, best run and medal times. A record counts there as soon as its run ends. In a run or a pause, it names the shift.
+- Before and after a run, the screen lists the shifts, each with its number and its medal, or else how many keys its best run delivered. It gives the chosen one's rule, best run and medal times. A record counts there as soon as its run ends. In a run or a pause, it names the shift.
+- The verdict on a run with no medal says that bronze takes all five keys.
 - A shift's best run has the most keys, and then the earliest last delivery. A tie keeps the old ghost.
 - Only a run that reaches its last key or the end of the minute, with at least one key, can become the ghost.
 - All four shifts' ghosts are in one file, and a save changes only its own shift's. A file from before there were shifts holds Day's. A game learns of other games' records only when it opens.
