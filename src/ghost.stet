@@ -1,6 +1,6 @@
 // A ghost plays an earlier run's moves again, in a hotel of its own.
 import ./porter { Command }
-import ./run { Delivery, Move, Run }
+import ./run { Delivery, Move, Run, Tick }
 import ./shifts { Shift }
 
 pub type Ghost { pub readonly run: Run, pub readonly script: List<Move>, next: Size = 0 }
@@ -15,6 +15,11 @@ pub fn Ghost.tick(edit self) {
     invariant @script == old @script and @run.shift == old @run.shift and @run.now == old @run.now
     invariant @run.is_over() == (old @run).is_over() and if @run.is_over() { @run == old @run }
   }
+}
+
+// It stops short of the moves that are made at that tick.
+pub fn Ghost.play_to(edit self, tick: Tick) {
+  while @run.now < tick and not @run.is_over() { @tick() }
 }
 
 type Step = moved | ticked
@@ -66,6 +71,13 @@ pub fn ghost_repeats_the_run(shift: Shift, steps: [Command?], script: [Move]) ->
 pub fn replay(shift: Shift, moves: [Move]) -> Run {
   var ghost = Ghost(shift, moves)
   while not ghost.run.is_over() { ghost.tick() }
+  ghost.run
+}
+
+// Returns the run as it was when its clock reached `tick`.
+pub fn rewound(attempt: Run, tick: Tick) -> Run {
+  var ghost = Ghost(attempt.shift, attempt.moves)
+  ghost.play_to(tick)
   ghost.run
 }
 

@@ -54,3 +54,28 @@ test "each shift's ghost ends just as its run did" {
   attempt = routes.gold_run(each(Shift.all))
   expect replay(attempt.shift, attempt.moves) == attempt
 }
+
+test "a run that's rewound to a tick is as it was then, before that tick's moves" (
+  shift: Shift,
+  steps: List<(Command, u8)>,
+  choice: u16,
+) {
+  var attempt = Run(shift), past: List<Run> = [Run(shift)]
+  for (command, ticks) in steps {
+    attempt.obey(command)
+    for _ in 0..ticks % 40 {
+      _ = attempt.tick()
+      past.push(attempt)
+    }
+  }
+
+  earlier = past[Int(choice) % past.size]
+  expect rewound(attempt, earlier.now) == earlier
+}
+
+test "a ghost that's played past its last key stops there" {
+  gold = routes.gold_run(:day)
+  var ghost = Ghost(:day, gold.moves)
+  ghost.play_to(1710)
+  expect ghost.run == gold
+}
