@@ -12,6 +12,8 @@ pub const tick_time = 1s / run.ticks_per_second
 // A slow terminal doesn't slow the minute down, but a long stall doesn't use it up.
 const max_ticks_per_frame = 6
 
+const ticks_to_go_back = 3 * run.ticks_per_second
+
 pub type Phase = ready | running | paused | over
 
 type News { event: Event, until: Int }
@@ -20,7 +22,7 @@ pub type App {
   pub readonly phase: Phase = :ready,
   pub readonly attempt: Run,
   pub readonly camera: Camera,
-  // The runs to beat, as they ended. A new record goes in only when the next attempt begins.
+  // The runs to beat, as they ended. A new record goes in only when he starts again or goes back.
   pub readonly to_beat: Records,
   // The chosen shift's run to beat, as far as the clock has got.
   pub readonly rival: Ghost?,
@@ -151,6 +153,17 @@ pub fn App.restart(edit self) {
 fn App.get_ready(edit self, shift: Shift) {
   if @has_set_record() { @to_beat.put(@attempt) }
   (@phase, @attempt, @rival, @news) = (:ready, Run(shift), ghost_of(@to_beat.get(shift)), none)
+}
+
+pub fn App.go_back(edit self) {
+  if @phase is :ready { return }
+  if @attempt.now <= ticks_to_go_back { return @restart() }
+
+  // Starting again first keeps a record that the run has just set, and makes it the ghost.
+  earlier = ghost.rewound(@attempt, @attempt.now - ticks_to_go_back)
+  @restart()
+  if edit @rival is some(rival) { rival.play_to(earlier.now) }
+  (@phase, @attempt) = (:paused, earlier)
 }
 
 pub fn App.is_between_runs(self) -> Bool { @phase is :ready | :over }

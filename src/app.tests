@@ -47,9 +47,61 @@ test "a save's failure is shown until every shift's record is saved" {
   expect game.save_problem is none and game.unsaved.is_empty()
 }
 
+test "going back from a record keeps it, and only a better ending takes its place" {
+  // Day's quick way ends by going down at tick 910, and right at 933. This one dawdles until 940.
+  (late_by, is_better) = each((104, false), (0, false), (-1, true))
+  route =
+    routes.for_gold(:day).map(((tick, command)) => (if tick == 933 { 940 } else { tick }, command))
+  first = routes.played(:day, route)
+  var game = routes.new_game(each(none, some(routes.one_key())))
+  game.play(route)
+  if each(true, false) { game.note_saved(:day) }
+  waiting = game.unsaved
+
+  game.go_back()
+  expect game.phase == :paused and game.best(:day) == first and game.medal(:day) == :gold
+  expect game.unsaved == waiting and game.rival?.run == game.attempt
+
+  routes.resume(edit game)
+  routes.follow(edit game, [(910, :down), (940 + late_by, :right)], until: run.time_limit)
+  expect game.attempt.is_complete() and game.attempt.now == first.now + late_by
+  expect game.best(:day) == if is_better { game.attempt } else { first }
+  expect game.unsaved.get(:day) == if is_better { some(game.attempt) } else { waiting.get(:day) }
+}
+
+type Action = steer(Command) | wait(u8) | toggle_pause | go_back
+type Actions = List<Action> where it.size <= 16
+
+// The plain way to go back is to keep the run and its ghost as they were at every tick.
+test "going back brings back the run and the ghost that there were 90 ticks before" (
+  shift: Shift,
+  actions: Actions,
+) {
+  var game = routes.new_game(routes.gold_run(shift), shift), frames = 0
+  var past: List<(Run, Ghost?)> = [(game.attempt, game.rival)]
+  for action in actions + [:steer(:right), :wait(100), :go_back] {
+    match action {
+      :steer(command) => game.steer(command)
+      :toggle_pause => game.toggle_pause()
+      :wait(ticks) => for _ in 0..ticks {
+        frames += 1
+        game.advance_to(frames * tick_time)
+        if game.attempt.now == past.size { past.push((game.attempt, game.rival)) }
+      }
+      :go_back => {
+        tick = max(game.attempt.now - 90, 0)
+        game.go_back()
+        past.truncate(tick + 1)
+        expect (game.attempt, game.rival) == past[tick] and game.recent_event() is none
+        expect game.phase == if tick == 0 { :ready } else { :paused }
+      }
+    }
+  }
+}
+
 // These are in order, from the worst run to the best.
 type Effort = idle | late | quick
-type Step = choose(Shift) | restart | play(Effort) | abandon
+type Step = choose(Shift) | restart | play(Effort) | abandon | go_back
 type Steps = List<Step> where it.size <= 8
 
 table script_for(shift: Shift, effort: Effort) -> Script {
@@ -67,6 +119,10 @@ test "each shift keeps its best run and its medal, and that run waits to be save
         chosen = shift
       }
       :restart => game.restart()
+      :go_back => {
+        game.go_back()
+        game.restart()
+      }
       :play(effort) => {
         game.restart()
         game.play(script_for(chosen, effort))

@@ -113,6 +113,12 @@ pub fn follow(edit game: App, script: Script, until: Int) {
   }
 }
 
+// Ends a pause. `follow` takes each frame's time from the run's clock, which may have gone back.
+pub fn resume(edit game: App) {
+  game.advance_to(game.attempt.now * app.tick_time)
+  game.toggle_pause()
+}
+
 // This brings him back to the lobby at 3.6 m.
 pub const giants_start: Script = [
   (0, :down),
