@@ -275,3 +275,42 @@ test "a game that opened before two others won gold doesn't spoil either with on
   expect code == 0 and bests.get(:countdown)?.deliveries.size == if is_alone { 1 } else { 5 }
   expect is_alone or golds.all(gold => bests.get(gold.shift) == gold)
 }
+
+test "a run in which he went back is saved without the dropped moves, for the next game's ghost" {
+  run_as_written()
+  Terminal.after(100ms, 8, 4)
+  Signals.after(100ms, :winch)
+
+  // He misses the leap at tick 168, and turns in vain. B at 230 goes back to 140, and P comes a
+  // second later, so the rest is 120 ticks late in real time.
+  start = 1s + app.tick_time / 2
+  for (tick, key) in [(220, "d"), (230, "b"), (260, "p"), (1100, "q")] {
+    Stdin.after(start + tick * app.tick_time, key)
+  }
+
+  for (tick, command) in routes.for_gold(:day) {
+    Stdin.after(
+      start + (if tick < 140 { tick } else { tick + 120 }) * app.tick_time,
+      key_for(command),
+    )
+  }
+
+  expect main() == 0
+  saved = ghost_file.load("ghost.json").get(:day) else panic("it wasn't saved")
+  expect saved.moves == routes.gold_run(:day).moves
+  expect saved.deliveries.map(delivery => (delivery.room.number(), delivery.tick))
+    == [(4, 197), (5, 240), (1, 620), (2, 790), (3, 947)]
+}
+
+test "a record outlasts going back at once, even while its save is failing" {
+  if each(true, false) { Fs.free_bytes = 0 }
+  end = plan_gold(:day, first_tick: 30)
+  Stdin.after(end, "b")
+  Stdin.after(end + 2s, "q")
+  (code, _) = tasks.all(main, () => {
+    _ = tasks.sleep(end + 1990ms)
+    Fs.free_bytes = 1_000_000
+  })
+
+  expect code == 0 and ghost_file.load("ghost.json").get(:day) == routes.gold_run(:day)
+}

@@ -15,7 +15,8 @@ import ./words
 
 fn key_help(game: App) -> Text {
   other = if game.is_between_runs() { "1-4 shift" } else { "M map" }
-  "←→ run  Space jump  ↑ climb  ↓ stop or go down  {other}  R restart  Q quit"
+  back = if game.phase is :ready { "" } else { "B back  " }
+  "←→ run  Space jump  ↑ climb  ↓ stop/down  {other}  {back}R restart  Q quit"
 }
 
 table command_for(key: tui.Key) -> Command? {
@@ -45,6 +46,7 @@ pub fn show(edit game: App) {
 fn press(edit game: App, key: tui.Key) -> Bool {
   match key {
     :char('m' | 'M' | 'p' | 'P') | :escape => game.toggle_pause()
+    :char('b' | 'B') => game.go_back()
     :char('r' | 'R') => game.restart()
     :char(digit) if digit is '1'..='4' => game.choose(shifts.numbered(Int(digit) - Int('0')))
     :char('q' | 'Q') => ui.quit()
