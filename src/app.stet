@@ -1,6 +1,7 @@
 // The state of the game around a run. There are no ports here, so the caller says when time passes.
 import ./camera { Camera }
 import ./ghost { Ghost }
+import ./history
 import ./medals { Medal }
 import ./porter { Command }
 import ./records { Records }
@@ -32,6 +33,9 @@ pub type App {
   last_frame: Duration = 0s,
 }
   claim (@phase is :over) == @attempt.is_over()
+
+  // Nothing is left of the seconds that were taken back.
+  claim history.follows_from_its_moves(@attempt)
 
   // The ghost plays the moves of this shift's best run, by this shift's rule, and keeps time with
   // the player until it has finished.
@@ -156,6 +160,23 @@ fn App.get_ready(edit self, shift: Shift) {
 }
 
 pub fn App.go_back(edit self) {
+  claim @attempt.now <= old @attempt.now
+  claim if old @phase is :ready { identical(self, old self) }
+  claim if old @phase is not :ready and old @attempt.now <= 90 {
+    @phase is :ready and @attempt == Run(@attempt.shift)
+  }
+
+  claim if old @phase is not :ready and old @attempt.now > 90 {
+    tick = old @attempt.now - 90
+    kept = (old @attempt.moves).filter(move => move.tick < tick)
+    @phase is :paused and @attempt == history.outcome(@attempt.shift, kept, tick)
+  }
+
+  claim if old @phase is not :ready { @recent_event() is none }
+
+  // A record that has just been set isn't lost.
+  claim every shift: Shift { @best(shift) == (old self).best(shift) }
+
   if @phase is :ready { return }
   if @attempt.now <= ticks_to_go_back { return @restart() }
 

@@ -1,4 +1,5 @@
 // A ghost plays an earlier run's moves again, in a hotel of its own.
+import ./history
 import ./porter { Command }
 import ./run { Delivery, Move, Run, Tick }
 import ./shifts { Shift }
@@ -19,6 +20,9 @@ pub fn Ghost.tick(edit self) {
 
 // It stops short of the moves that are made at that tick.
 pub fn Ghost.play_to(edit self, tick: Tick) {
+  claim @script == old @script and @run.shift == old @run.shift
+  claim if old @run.now <= tick { @run.now == tick or (@run.is_over() and @run.now < tick) }
+
   while @run.now < tick and not @run.is_over() { @tick() }
 }
 
@@ -76,9 +80,60 @@ pub fn replay(shift: Shift, moves: [Move]) -> Run {
 
 // Returns the run as it was when its clock reached `tick`.
 pub fn rewound(attempt: Run, tick: Tick) -> Run {
+  proved require history.follows_from_its_moves(attempt) and tick < attempt.now
+
+  claim result.shift == attempt.shift and result.now == tick and not result.is_over()
+  claim result.moves == attempt.moves.filter(move => move.tick < tick)
+  claim history.follows_from_its_moves(result)
+
   var ghost = Ghost(attempt.shift, attempt.moves)
-  ghost.play_to(tick)
+  proof history.was_under_way(attempt.shift, attempt.moves, attempt.now, 0, 0)
+  while ghost.run.now < tick {
+    invariant ghost.script == attempt.moves and ghost.run.now <= tick and not ghost.run.is_over()
+    invariant history.is_on_the_way(attempt.moves, ghost.next, ghost.run.now)
+    invariant ghost.next == 0 or attempt.moves[ghost.next - 1].tick < tick
+    invariant history.outcome(attempt.shift, attempt.moves[..ghost.next], ghost.run.now)
+      == ghost.run
+
+    _ = ghost.step()
+    proof history.was_under_way(
+      attempt.shift, attempt.moves, attempt.now, ghost.next, ghost.run.now,
+    )
+  }
+
+  proof history.earlier_moves_come_first(attempt.moves, ghost.next, tick)
   ghost.run
+}
+
+// For any shift and any keys at all: if the clock ticks after `before`, then whatever happens in
+// `after`, rewinding to that tick gives the very run that there was. A step with no command is a
+// tick.
+pub fn rewinding_undoes_all_that_came_after(
+  shift: Shift,
+  before: [Command?],
+  after: [Command?],
+) -> Bool {
+  claim result
+
+  var attempt = Run(shift)
+  for step in before {
+    invariant history.follows_from_its_moves(attempt)
+
+    if step is some(command) { attempt.obey(command) } else { _ = attempt.tick() }
+  }
+
+  if attempt.is_over() { return true }
+  _ = attempt.tick()
+  earlier = attempt
+  for step in after {
+    invariant history.follows_from_its_moves(attempt) and attempt.shift == earlier.shift
+    invariant attempt.now >= earlier.now
+    invariant attempt.moves.filter(move => move.tick < earlier.now) == earlier.moves
+
+    if step is some(command) { attempt.obey(command) } else { _ = attempt.tick() }
+  }
+
+  attempt.now == earlier.now or rewound(attempt, earlier.now) == earlier
 }
 
 // More keys win, and then the earlier last delivery.
