@@ -89,9 +89,7 @@ pub fn rewound(attempt: Run, tick: Tick) -> Run {
   var ghost = Ghost(attempt.shift, attempt.moves)
   proof history.was_under_way(attempt.shift, attempt.moves, attempt.now, 0, 0)
   while ghost.run.now < tick {
-    invariant ghost.script == attempt.moves and ghost.run.now <= tick and not ghost.run.is_over()
     invariant history.is_on_the_way(attempt.moves, ghost.next, ghost.run.now)
-    invariant ghost.next == 0 or attempt.moves[ghost.next - 1].tick < tick
     invariant history.outcome(attempt.shift, attempt.moves[..ghost.next], ghost.run.now)
       == ghost.run
 
