@@ -18,8 +18,11 @@ It looks best in a true-color terminal of at least 80 by 24. All four best runs 
 | ↓ or S | Go down a nearby ladder, or else stop |
 | M, P or Esc | Pause, and see the map with a hint for each room |
 | 1 to 4 | Choose a shift, before the clock starts or after a run ends |
+| B | Go back three seconds, and pause |
 | R | Start the same shift again |
 | Q | Quit |
+
+B works in a run, in a pause and after the end, as often as you like. The ghost goes back with you, and the moves that you made in those seconds are dropped. In the first three seconds it starts again, as R does. There's no penalty: the run counts by its own clock. If you go back from the end of a run that set a record, the record stays, and is the ghost that you race from there.
 
 ## Shifts and medals
 Each shift has the same hotel, starting place, five doors and minute, and its own hints and ghost. The rules of size, walls, floors, falls and drafts hold on all of them. The game opens on Day, or on the shift that `--shift` names.
@@ -36,7 +39,7 @@ A guest judges your full height, even if you're squeezing. A door that refuses y
 All five keys earn bronze, and finishing in the table's time or less earns silver or gold. A shift's medal is that of its best run.
 
 ## What's proved
-These hold for every tick of a run, on every shift, whatever you press.
+These hold for every tick of a run, on every shift, whatever you press. B takes ticks back, along with all that happened in them.
 
 **Size**
 - If you stay in the corridor and come back to the same place, you're exactly as tall as you were. You're in it at any level from its carpet to the floor of the duct, even in the lobby or in midair.
@@ -55,7 +58,7 @@ These hold for every tick of a run, on every shift, whatever you press.
 - A shelf is back after four seconds, and the boards never are.
 
 **Falls and drafts**
-- A fall of over 3 m knocks you out for three seconds if you land at over 60 cm, unless a floor gives way under you. Nothing else knocks you out. A fall is measured from the highest that you've been since a floor or a ladder last held you. No key gets you up sooner, short of starting over.
+- A fall of over 3 m knocks you out for three seconds if you land at over 60 cm, unless a floor gives way under you. Nothing else knocks you out. A fall is measured from the highest that you've been since a floor or a ladder last held you. No key gets you up sooner, short of going back or starting over.
 - You're standing exactly when you've come down on something that holds you, and aren't on a ladder.
 - Only your own running, jumping and climbing, gravity and the drafts move you. At 90 cm or more, you move just as you would in still air.
 - At 60 cm or less, any draft that you're in pushes you its way. Outside the drafts, the air is still.
@@ -73,22 +76,28 @@ These hold for every tick of a run, on every shift, whatever you press.
 
 **The bottom line**
 - While the clock runs and you're knocked out, it begins with "Knocked out!".
-- If it says that you're too small to get out of the vault, no keys can get your feet as high as the cellar's floor again, short of starting over, and room 5 has its key or would refuse you.
+- If it says that you're too small to get out of the vault, no keys can get your feet as high as the cellar's floor again, short of going back or starting over, and room 5 has its key or would refuse you.
 - While the clock runs, if there's no news and you're neither knocked out nor stuck, it has the shift's hint for the first room that's still waiting, in the order of its hints. That news goes after two seconds is only tested.
 
 **The clock**
-- While you play, it stays within a thirtieth of a second of real time, as long as each frame takes under a fifth of a second. It stands still while the game is waiting or paused.
+- While you play, it stays within a thirtieth of a second of real time, as long as each frame takes under a fifth of a second. It stands still while the game is waiting or paused, unless you go back or start over.
+
+**Going back**
+- With over three seconds gone, going back leaves a pause, no news, and the very run that there was 90 ticks earlier, before any move of that tick: the clock, your place, size and motion, the floors, the keys and the moves. So it goes on just as it would have without the dropped moves, however often you go back.
+- With three seconds or less gone, it leaves the shift ready to start. Before the clock starts, it changes nothing.
+- It never changes the shift or moves the clock forward, and keeps every shift's best, and every record that's waiting to be saved.
 
 ## What's only tested
 - The course itself, and how fast he runs, jumps, falls and climbs, and how hard the drafts blow. The proofs take those, and each shift's starting height, as they're written. Each shift's hints lead to all five rooms with five seconds to spare, and only a large porter clears the gap.
 - That each key does what the table says, in either case, and that other letters and digits do nothing. That `--shift` opens its shift, and refuses any other.
 - That a ghost's tick makes all the moves that are due, and that loading one plays it to its end.
+- That after B the ghost is just where it was at that tick. Only its clock, its moves and its shift are proved.
 - That old ghosts still do what they did. Six saved runs in src/old_ghosts, with every shift among them, are replayed tick for tick, and so is random play at nine sizes all over the hotel.
 - That a record does get saved, even if you choose another shift while its save is failing, and is raced in the next game. That an older file is read as Day's best. The file survives other games that save at the same time, crashes and a failing disk.
 - That the clock is told the time at each frame, and which keys start and pause it.
 - That the bottom line does tell you when you're stuck, gives the key of a fall that knocked you out, and fits in 80 columns when it does.
 - That the bottom line says which room is next or what height a guest wants, and what the verdict says of medals.
 - That the game won't start if the ghost's folder is missing.
-- The screen, including the list of shifts, that it fits in 80 by 24, where the player, the ghost and the floors are painted, that the bottom line is drawn, and that an arrow shows at a ladder in reach.
+- The screen, including the list of shifts and the line of keys, that it fits in 80 by 24, where the player, the ghost and the floors are painted, that the bottom line is drawn, and that an arrow shows at a ladder in reach.
 
 The proofs say nothing about a call that panics. Arithmetic and indexes that aren't proved safe are checked at run time.
