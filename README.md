@@ -39,10 +39,12 @@ A guest judges your full height, even if you're squeezing. A door that refuses y
 All five keys earn bronze, and finishing in the table's time or less earns silver or gold. A shift's medal is that of its best run.
 
 ## What's proved
-These hold for every tick of a run, on every shift, whatever you press. B takes ticks back, along with all that happened in them.
+The game moves in ticks, 30 to a second. These rules hold at every tick, on every shift, whatever you press. Going back with B or starting again can undo what has happened in a run, such as a broken floor, a knockout or a delivered key.
+
+The time of each delivery decides medals and records. That it's the time on the clock when you reached the door is only tested.
 
 **Size**
-- If you stay in the corridor and come back to the same place, you're exactly as tall as you were. You're in it at any level from its carpet to the floor of the duct, even in the lobby or in midair.
+- If you stay in the corridor and come back to the same place, you're exactly as tall as you were. The corridor counts from its carpet up to the floor of the duct, so it includes the lobby, and jumping doesn't take you out of it.
 - In the corridor, your height is in proportion to your distance from the vanishing point, to within a millimeter. It doesn't change in the lobby or on the far landing.
 - A service passage keeps your height, to the micrometer. That no rounding builds up over several loops is only tested.
 - You weigh 72 kg at 1.8 m, and your weight goes with the cube of your height.
@@ -53,45 +55,45 @@ These hold for every tick of a run, on every shift, whatever you press. B takes 
 - Growth can stop you, but there's always room to go straight back the way you came.
 
 **Floors**
-- A shelf breaks only when your feet are on it and you weigh over 20 kg, and the boards over 250 kg. They always do then, whether you're running or not, unless you went up in that tick and didn't land.
+- A shelf breaks only when your feet are on it and you weigh over 20 kg, and the boards over 250 kg. They always do then, even if you're running, unless you're passing them on the way up.
 - You never drop through a whole floor, except through a trapdoor on a ladder that you've taken. A broken floor doesn't hold you up.
 - A shelf is back after four seconds, and the boards never are.
 
 **Falls and drafts**
-- A fall of over 3 m knocks you out for three seconds if you land at over 60 cm, unless a floor gives way under you. Nothing else knocks you out. A fall is measured from the highest that you've been since a floor or a ladder last held you. No key gets you up sooner, short of going back or starting over.
+- A fall of over 3 m knocks you out for three seconds if you land at over 60 cm, unless a floor gives way under you. Nothing else knocks you out. A fall is measured from the highest that you've been since a floor or a ladder last held you. You can't run or climb until the three seconds are up. That you can't jump then, or in midair, is only tested.
 - You're standing exactly when you've come down on something that holds you, and aren't on a ladder.
 - Only your own running, jumping and climbing, gravity and the drafts move you. At 90 cm or more, you move just as you would in still air.
 - At 60 cm or less, any draft that you're in pushes you its way. Outside the drafts, the air is still.
 
 **Keys and the ghost**
 - A key is delivered exactly when you stand at a door that's waiting for it and the shift's rule allows it, and never counts twice. You can't stand on a shelf that has just broken.
-- A ghost that's given a run's moves is the same as that run after each move and each tick. The one that you race has the moves of the chosen shift's best run, plays by that shift's rule, and keeps time with you.
+- Playing a run's moves again gives exactly the same run, tick for tick.
+- The ghost that you race has the moves of the chosen shift's best run, plays by that shift's rule, and keeps time with you, even after B. That it makes each move on time, and so is just where that run was, is only tested.
 - One run beats another exactly when it has more keys, or as many with an earlier last one. Nothing swaps a shift's best run for a worse one, and starting again after a record makes it the best.
-- Only a finished run with at least one key is saved, and nothing else writes a file. A save keeps what's in the file unless the new run beats its own shift's. Otherwise it writes exactly the new run's moves for that shift, and the other shifts' as they were. Reading and writing the file, and replaying it to find its score, are only tested.
+- Only a finished run with at least one key is saved, and nothing else writes a file.
+- A save changes the file only if the new run beats the file's best for that shift. It then stores exactly the new run's moves, and leaves the other shifts as they were. Reading and writing the file, and replaying it to find its score, are only tested.
 
 **Shifts and medals**
-- A run has a medal exactly when it has delivered five keys, and which one goes by the time of the last, as the table says.
-- While the game is open, a run on one shift never changes another shift's best, and no shift's medal is lost or gets worse. A run that beats another never has a lesser medal, so the same goes for a save.
+- A run has a medal exactly when it has delivered five keys, and the time of the last key decides which medal, as the table says.
+- While the game is open, a run on one shift never changes another shift's best, and no shift's medal is lost or gets worse. A run that beats another never has a lesser medal, so a save can't lose one either.
 - Choosing a shift does nothing in a run or a pause. Otherwise it leaves that shift ready to start, and keeps every shift's best, and every record that's waiting to be saved. Nothing else changes the shift.
 
 **The bottom line**
 - While the clock runs and you're knocked out, it begins with "Knocked out!".
-- If it says that you're too small to get out of the vault, no keys can get your feet as high as the cellar's floor again, short of going back or starting over, and room 5 has its key or would refuse you.
-- While the clock runs, if there's no news and you're neither knocked out nor stuck, it has the shift's hint for the first room that's still waiting, in the order of its hints. That news goes after two seconds is only tested.
+- If it says that you're too small to get out of the vault, no move can get your feet as high as the cellar's floor again, and room 5 has its key or would refuse you.
+- While the clock runs, it has the hint for the first room that's still waiting, in the map's order, unless you're knocked out or stuck, or there's news, such as a delivery or a broken shelf. That news goes after two seconds is only tested.
 
 **The clock**
-- While you play, it stays within a thirtieth of a second of real time, as long as each frame takes under a fifth of a second. It stands still while the game is waiting or paused, unless you go back or start over.
+- Between one key press and the next, a running clock keeps real time to within a tick, as long as each frame takes under a fifth of a second. It stands still while the game is waiting or paused. That moving or pausing doesn't make it gain or lose time is only tested.
 
 **Going back**
-- With over three seconds gone, going back leaves a pause, no news, and the very run that there was 90 ticks earlier, before any move of that tick: the clock, your place, size and motion, the floors, the keys and the moves. So it goes on just as it would have without the dropped moves, however often you go back.
+- With over three seconds gone, going back pauses the game and clears the news. The run is exactly as it was three seconds earlier: the clock, your place, size and motion, the floors and the keys. Moves made at that tick or later are dropped, and the run goes on as if you'd never made them, however often you go back.
 - With three seconds or less gone, it leaves the shift ready to start. Before the clock starts, it changes nothing.
 - It never changes the shift or moves the clock forward, and keeps every shift's best, and every record that's waiting to be saved.
 
 ## What's only tested
 - The course itself, and how fast he runs, jumps, falls and climbs, and how hard the drafts blow. The proofs take those, and each shift's starting height, as they're written. Each shift's hints lead to all five rooms with five seconds to spare, and only a large porter clears the gap.
 - That each key does what the table says, in either case, and that other letters and digits do nothing. That `--shift` opens its shift, and refuses any other.
-- That a ghost's tick makes all the moves that are due, and that loading one plays it to its end.
-- That after B the ghost is just where it was at that tick. Only its clock, its moves and its shift are proved.
 - That old ghosts still do what they did. Six saved runs in src/old_ghosts, with every shift among them, are replayed tick for tick, and so is random play at nine sizes all over the hotel.
 - That a record does get saved, even if you choose another shift while its save is failing, and is raced in the next game. That an older file is read as Day's best. The file survives other games that save at the same time, crashes and a failing disk.
 - That the clock is told the time at each frame, and which keys start and pause it.
