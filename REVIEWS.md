@@ -16,3 +16,18 @@ For the owner to decide:
 4. **The line for being stuck in the vault names only R,** which throws the run away. B would take the fall back and keep the earlier keys.
 5. **The usual ghost.json can't be a link out of its folder,** as it might be among synced files. The game says that access is denied, and won't start. Linking the whole folder works, and so does naming a link with `--ghost`.
 6. **The game from before shifts refuses a file that this one has saved** (README.md says so). It leaves the file alone.
+
+## 2027-01-08, a second look at the same code (3204493)
+**No bug found.** The six points above still stand, and I didn't repeat those trials.
+
+What I tried:
+- **The far corners of the hotel.** 8.9 million ticks of random play on all four shifts, restarted from places already reached, with lobby sizes from 28 mm to 4.4 m. Nothing panicked, he never hung on his way to a ladder or moved while knocked out, and "too large for this hatch" and "you'd vanish" came only where they're true.
+- **What the screen points to.** Every tick of each shift's gold run at 80 by 24, and the map in 525 pauses along them. The porter was always in view. For the rooms' labels, see 1 below.
+- **Where the ghost is kept.** 32 ways to start the built game, of which 22 were played to a saved record. Among them were an empty `$XDG_STATE_HOME`, no `$HOME`, a linked home, `.local` or `state` folder, names with spaces, `*` or bytes that aren't UTF-8, a name of 255 bytes, and a file with a byte-order mark, which kept its other shift. Another program's JSON and a newer version's file are refused. A file keeps its permissions.
+- **Terminals and keys.** `NO_COLOR`, `TERM=dumb` and `linux`, the C locale, and sizes down to 1 by 1. Both codes for an arrow work. Pasted text, focus reports and function keys aren't taken for moves. Two seconds under Ctrl-Z cost nothing on the clock. A record was saved even while the terminal took no output.
+
+For the owner to decide:
+1. **On Countdown and Fussy guests, room 1's pointer can hide that of the room he's heading for.** Labels at the same spot on the screen's edge cover each other, and the lowest number wins, which suits only Day's order. In Fussy guests' gold run, from tick 795 to 900, the hint is for room 3, but the screen has "1>" and no "3>". In Countdown's, room 3's label is missing for 3.5 s in all, as at tick 702. On the map, a waiting room's number was missing in 16 of the 525 pauses. No rule promises these labels.
+2. **A slow connection slows the minute** (NOTES.md: a slow frame counts as a fifth of a second). In true color at 80 by 24, running draws about 550 KB a second. On a line of 30 KB a second the minute took 67 s, and the run was saved as a record like any other.
+3. **A relative `$XDG_STATE_HOME` is followed from the current folder,** so the medals would seem lost if the game were started from another. The XDG rules say to ignore such a value.
+4. **With piped input, the refusal doesn't say why.** `echo hi | tmp/main` says "can't use the terminal: the path or the operation is invalid".
