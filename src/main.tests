@@ -4,6 +4,8 @@ import sockets { FakeSignals }
 import system { FakeDisk, FakeEnv, FakeLog, FakeStdin, FakeStdout }
 import tasks
 import unix { FakeTerminal }
+import extra/tui
+import ./hints
 import ./medals
 import ./porter
 import ./routes
@@ -313,4 +315,74 @@ test "a record outlasts going back at once, even while its save is failing" {
   })
 
   expect code == 0 and ghost_file.load("ghost.json").get(:day) == routes.gold_run(:day)
+}
+
+// Waits, and returns what an 80 by 24 terminal shows by then.
+fn screen_after(time: Duration) -> Text {
+  _ = tasks.sleep(time)
+  var pane = tui.Pane.new(80, 24, 0)
+  _ = pane.push(Stdout.out)
+  pane.frame(0).text()
+}
+
+// The message, which is just above the list of keys.
+fn bottom_line(screen: Str) -> Text { screen.lines()[22].trim() }
+
+const opening_words = "The corridor shrinks you. The cellar and the duct don't. Move to start."
+const warning = "Records can't be saved to the ghost file. Move to start."
+
+test "in a folder that he can't write in, he's warned before each run, and can race its ghost" {
+  run_as_written()
+  one_key = `{"moves":[{"tick":0,"command":"right"},{"tick":23,"command":"jump"}]}`
+  has_ghost = each(true, false)
+  io.make_folders("locked")
+  if has_ghost { io.save("locked/mine.json", one_key) }
+  file_details.chmod("locked", 0o555)
+  before = Fs.files
+  Env.arguments = ["--ghost", "locked/mine.json"]
+  for index, key in ["2", "d", "m", "r", "q"] { Stdin.after((index + 1) * 200ms, key) }
+
+  (code, _) = tasks.all(main, () => {
+    screen = screen_after(100ms)
+    expect bottom_line(screen) == warning
+    expect screen.contains("Best: 1 key in 5.37 s") == has_ghost
+    for line in [
+      warning,
+      "Room 3: {hints.hint(:night, :perch)}",
+      "Paused. Move to go on.",
+      warning,
+    ] {
+      expect bottom_line(screen_after(200ms)) == line
+    }
+  })
+
+  expect code == 0 and Fs.files == before
+}
+
+// Goes back from the tiny screen that `plan_gold` plays on.
+fn plan_full_screen(time: Duration) {
+  Terminal.after(time, 80, 24)
+  Signals.after(time, :winch)
+}
+
+test "with a link into a missing folder, he's warned until a save succeeds, after any failure" {
+  file_details.make_symlink("gone/best.json", "mine.json")
+  Env.arguments = ["--ghost", "mine.json"]
+  is_mended = each(true, false)
+  end = plan_gold(:day, first_tick: 30)
+  plan_full_screen(end)
+  Stdin.after(end + 1s, "r")
+  Stdin.after(end + 2s, "q")
+
+  (code, _) = tasks.all(main, () => {
+    expect bottom_line(screen_after(50ms)) == warning
+    expect bottom_line(screen_after(end + 750ms)).starts_with("Your best run isn't saved")
+    expect bottom_line(screen_after(300ms)).starts_with("Your best run isn't saved")
+    if is_mended {
+      io.make_folders("gone")
+      expect bottom_line(screen_after(700ms)) == opening_words
+    }
+  })
+
+  expect code == if is_mended { 0 } else { 1 }
 }
