@@ -386,3 +386,52 @@ test "with a link into a missing folder, he's warned until a save succeeds, afte
 
   expect code == if is_mended { 0 } else { 1 }
 }
+
+// What's at the name that `--ghost` gives, or at the end of its links.
+type Found = nothing | a_ghost | a_read_only_ghost | no_folder
+
+// Each name in these folders, hidden or not, with its mode and which file it is.
+fn listing(folders: [Text]) -> List<Text> {
+  var lines = List<Text>()
+  for folder in folders {
+    for name in io.list_names("./{folder}") {
+      details = file_details.metadata("./{folder}/{name}", follow: false) else panic("it's listed")
+      lines.push("{folder}/{name} {details.mode} {details.inode}")
+    }
+  }
+
+  lines
+}
+
+const days_gold = routes.gold_run(:day)
+
+test "it warns exactly when a save would fail, and opening and quitting makes or changes no file" {
+  run_as_written()
+  found = each(Found.all)
+  io.make_folders("near")
+  io.make_folders("far")
+  file_details.make_symlink(
+    if found is :no_folder { "gone/best.json" } else { "best.json" },
+    "far/link.json",
+  )
+  file_details.make_symlink("../far/link.json", "near/link.json")
+  if found is :a_ghost | :a_read_only_ghost { io.save("far/best.json", `{"moves":[]}`) }
+  if found is :a_read_only_ghost { file_details.chmod("far/best.json", 0o444) }
+  file_details.chmod("near", each(0o755, 0o555))
+  file_details.chmod("far", each(0o755, 0o555))
+  Env.arguments = ["--ghost", each("far/best.json", "far/link.json", "near/link.json")]
+  before = (Fs.files, listing(["near", "far"]))
+
+  Stdin.after(20ms, "q")
+  (code, screen) = tasks.all(main, () => screen_after(10ms))
+  expect code == 0 and (Fs.files, listing(["near", "far"])) == before
+
+  can_save = {
+    ghost_file.save_if_best("{Env.args()[1]}", days_gold)
+    true
+  } catch _ {
+    false
+  }
+
+  expect bottom_line(screen) == if can_save { opening_words } else { warning }
+}
