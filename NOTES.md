@@ -18,6 +18,7 @@
 12. A door takes its key exactly when I stand at it, it's waiting, and the shift's rule allows it.
 13. After B, the run goes on exactly as it would have from that tick if I'd never made the dropped moves.
 14. B never changes the shift, and never moves the clock forward.
+15. Opening the game and quitting without a record never makes or changes a ghost file.
 
 ## Other rules
 - He weighs 72 kg at 1.8 m, and his weight goes with the cube of his height. Larger porters run faster and jump higher.
@@ -41,5 +42,6 @@
 - A shift's best run has the most keys, and then the earliest last delivery. A tie keeps the old ghost.
 - Only a run that reaches its last key or the end of the minute, with at least one key, can become the ghost.
 - All four shifts' ghosts are in one file, and a save changes only its own shift's. A file from before there were shifts holds Day's. A game learns of other games' records only when it opens.
-- If the folder that `--ghost` names doesn't exist, the game names it on standard error, makes nothing and exits with 1. A missing file in a folder that exists is a first game. Any other reason that a save would fail, such as a read-only folder or a file that's a link into a missing one, shows only when a record is saved.
+- If the folder that `--ghost` names doesn't exist, the game names it on standard error, makes nothing and exits with 1. A missing file in a folder that exists is a first game.
+- The game looks once, as it opens, at whether a save would work. If not, as with a read-only file or folder or a link into a missing folder, it starts anyway, and before each run the bottom line says that records can't be saved, in place of its opening words. That goes once any save succeeds, and a failed save's message comes first. Another game that's saving at that moment is no reason to warn.
 - A ghost file that can't be read is left alone, and the game says so and exits with 1. A failed save is shown and tried again, whichever shift is chosen by then, and exits with 1 if it still fails at the end.

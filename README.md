@@ -8,7 +8,9 @@ Giants leap the gap and crash through floors. Tiny porters squeeze into the mous
     tmp/main
     tmp/main --ghost mine.json --shift 3
 
-It looks best in a true-color terminal of at least 80 by 24. All four best runs are kept in the file that `--ghost` names, or else in shrinking-corridor/ghost.json under `$XDG_STATE_HOME` or ~/.local/state. If you name a file in a folder that doesn't exist, the game says so and won't start. A file from before there were shifts holds Day's best, but once this game has saved a record there, the older game can't read it.
+It looks best in a true-color terminal of at least 80 by 24. All four best runs are kept in the file that `--ghost` names, or else in shrinking-corridor/ghost.json under `$XDG_STATE_HOME` or ~/.local/state. If you name a file in a folder that doesn't exist, the game says so and won't start. If it can't save there for another reason, such as a folder that you can't write in or a link into a missing one, it starts, and the bottom line says so before each run, until a save succeeds. It looks only once, as it opens, so a failure that arises later, such as a full disk, shows only at a save.
+
+A file from before there were shifts holds Day's best, but once this game has saved a record there, the older game can't read it.
 
 | Key | What it does |
 |-|-|
@@ -70,7 +72,7 @@ The time of each delivery decides medals and records. That it's the time on the 
 - Playing a run's moves again gives exactly the same run, tick for tick.
 - The ghost that you race has the moves of the chosen shift's best run, plays by that shift's rule, and keeps time with you, even after B. That it makes each move on time, and so is just where that run was, is only tested.
 - One run beats another exactly when it has more keys, or as many with an earlier last one. Nothing swaps a shift's best run for a worse one, and starting again after a record makes it the best.
-- Only a finished run with at least one key is saved, and nothing else writes a file.
+- Only a finished run with at least one key is saved. The one other write is the trial save as the game opens, which is never finished. That it leaves no file behind and changes none is only tested.
 - A save changes the file only if the new run beats the file's best for that shift. It then stores exactly the new run's moves, and leaves the other shifts as they were. Reading and writing the file, and replaying it to find its score, are only tested.
 
 **Shifts and medals**
@@ -99,7 +101,7 @@ The time of each delivery decides medals and records. That it's the time on the 
 - That the clock is told the time at each frame, and which keys start and pause it.
 - That the bottom line does tell you when you're stuck, gives the key of a fall that knocked you out, and fits in 80 columns when it does.
 - That the bottom line says which room is next or what height a guest wants, and what the verdict says of medals.
-- That the game won't start if the ghost's folder is missing.
+- That the game won't start if the ghost's folder is missing, and otherwise warns exactly when a save would fail. Read-only files and folders are tried only on a simulated disk.
 - The screen, including the list of shifts and the line of keys, that it fits in 80 by 24, where the player, the ghost and the floors are painted, that the bottom line is drawn, and that an arrow shows at a ladder in reach.
 
 The proofs say nothing about a call that panics. Arithmetic and indexes that aren't proved safe are checked at run time.

@@ -28,6 +28,8 @@ pub type App {
   // The chosen shift's run to beat, as far as the clock has got.
   pub readonly rival: Ghost?,
   pub readonly unsaved: Records,
+  // What the game found when it opened, until a save succeeds.
+  pub readonly can_save: Bool,
   pub readonly save_problem: Text? = none,
   news: News? = none,
   last_frame: Duration = 0s,
@@ -82,6 +84,7 @@ pub type App {
     }
   }
 
+  claim every method except [note_saved] { @can_save == old @can_save }
   claim every method except [choose, get_ready] { @attempt.shift == old @attempt.shift }
 
 spec fn is_no_worse(before: Run?, after: Run?) -> Bool {
@@ -90,13 +93,14 @@ spec fn is_no_worse(before: Run?, after: Run?) -> Bool {
   }
 }
 
-pub fn App.new(bests: Records, shift: Shift) -> App {
+pub fn App.new(bests: Records, shift: Shift, can_save: Bool = true) -> App {
   App {
     attempt: Run(shift),
     camera: camera.whole_hotel,
     to_beat: bests,
     rival: ghost_of(bests.get(shift)),
     unsaved: Records(),
+    can_save,
   }
 }
 
@@ -125,7 +129,9 @@ pub fn App.note_saved(edit self, saved: Shift) {
   }
 
   claim @save_problem == if @unsaved.is_empty() { none } else { old @save_problem }
+  claim @can_save
 
+  @can_save = true
   @unsaved.remove(saved)
   if @unsaved.is_empty() { @save_problem = none }
 }

@@ -71,6 +71,21 @@ fn lacks_folder(path: Path) -> Bool {
   path.display().ends_with("/") or FileInfo.open_parent(path, :read) is :failed(:missing)
 }
 
+type Abandoned {}
+
+// Begins a save and abandons it, which leaves the file and its folder as they were.
+pub fn can_save(path: Path) -> Bool {
+  claim io.save_with never returned _
+  claim never uses files except [io.save_with]
+
+  io.save_with(path, _ => fail Abandoned {}) catch e {
+    // If it's busy, another game is saving there, and a real save would wait its turn.
+    if e is io.Error(problem) { return problem.reason is :busy }
+  }
+
+  true
+}
+
 // Another game may have saved a better run of this shift since this one began, and then that one
 // stays.
 pub fn save_if_best(path: Path, attempt: Run) {

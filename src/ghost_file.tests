@@ -157,3 +157,14 @@ test "a run that's knocked out at a door, or ends stuck in the vault, is saved w
   expect load("ghost.json").get(:day) == game.attempt
   expect game.attempt.deliveries.map(delivery => delivery.tick) == keys
 }
+
+test "a game that opens while others save isn't warned, and spoils none of their saves" {
+  (_, _, answers) = tasks.all(
+    () => save_if_best("ghost.json", golds[2]),
+    () => save_if_best("ghost.json", golds[3]),
+    () => tasks.map([0, 1, 2], _ => can_save("ghost.json")),
+  )
+  bests = load("ghost.json")
+  expect bests.get(:countdown) == golds[2] and bests.get(:fussy_guests) == golds[3]
+  expect answers == [true, true, true] and io.list_names(".") == ["ghost.json"]
+}

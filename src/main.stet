@@ -21,8 +21,14 @@ data Options {
 
 Options is cli.Cli { ghost as "--ghost FILE", shift as "--shift N" }
 
-// Nothing else writes a file, so nothing else can replace the best run.
-claim never uses files except [files.read, io.make_private_folders, ghost_file.save_if_best]
+// Nothing else writes a file, so nothing else can replace the best run. `can_save` claims that it
+// never finishes the save that it begins.
+claim never uses files except [
+  files.read,
+  io.make_private_folders,
+  ghost_file.can_save,
+  ghost_file.save_if_best,
+]
 
 // How long the program has to finish after a signal such as SIGTERM.
 const time_to_stop = 5s
@@ -71,7 +77,7 @@ fn main() -> u8 {
     }
   }
 
-  var game = App(bests, shifts.numbered(options.shift))
+  var game = App(bests, shifts.numbered(options.shift), ghost_file.can_save(path))
   ending = run_on_screen(path, edit game) catch e {
     return io.report(1, "corridor: can't use the terminal: {e}")
   }

@@ -64,6 +64,7 @@ pub fn message(game: App) -> Text {
   }
 
   match game.phase {
+    :ready if not game.can_save => "Records can't be saved to the ghost file. Move to start."
     :ready => "The corridor shrinks you. The cellar and the duct don't. Move to start."
     :paused => "Paused. Move to go on."
     :over if game.has_set_record() => "{verdict(game)} A new best! R races its ghost."
