@@ -1,4 +1,5 @@
 // A Session runs the view with no terminal.
+import ./camera
 import ./floors { Floors }
 import ./geometry { Rect }
 import ./ghost
@@ -735,4 +736,30 @@ test "if B goes back into a knockout, the line says so again, with the key of th
   screen.play("b", 0)
   screen.go_on([], until: 310)
   expect screen.line() == "Knocked out! Room 5 has its key at 9.63 s."
+}
+
+// The rows between the shift's name and the map's hints or the bottom line, in a run or a pause.
+fn Screen.hotel(self) -> Text {
+  @text.lines()[2..if @game.phase is :running { 22 } else { 17 }].join("\n")
+}
+
+test "pointers at the same edge of the screen all show" {
+  (shift, script, tick, pointers) = each<(Shift, routes.Script, Int, List<Text>)>(
+    (:fussy_guests, routes.for_gold(:fussy_guests), 850, ["3>", "1>", "<5"]),
+    (:night, [(0, :right)], 60, ["1>", "<2", "3>", "<4", "<5"]),
+  )
+  var screen = Screen(shift: shift)
+  screen.follow(script, until: tick)
+  expect pointers.filter(pointer => screen.hotel().count(pointer) == 1) == pointers
+}
+
+test "the map has you, the ghost and every room, when he's with the ghost at room 1's door" {
+  var screen = Screen(best: routes.played(:day, routes.straight_to_room_1))
+  screen.follow(routes.straight_to_room_1, until: 156)
+  screen.play("m", 0)
+  for frame in 157..250 { screen.game.advance_to(frame * app.tick_time) }
+  screen.render()
+  names = ["you", "G", "1", "2", "3", "4", "5"]
+  expect screen.game.camera == camera.whole_hotel
+  expect names.filter(name => screen.hotel().count(name) == 1) == names[..]
 }
