@@ -19,6 +19,7 @@
 13. After B, the run goes on exactly as it would have from that tick if I'd never made the dropped moves.
 14. B never changes the shift, and never moves the clock forward.
 15. Opening the game and quitting without a record never makes or changes a ghost file.
+16. At 80 by 24 or more, every waiting room has its label on the screen, whole.
 
 ## Other rules
 - He weighs 72 kg at 1.8 m, and his weight goes with the cube of his height. Larger porters run faster and jump higher.
@@ -32,6 +33,7 @@
 - A guest judges his full height to the millimeter, even if he's squeezing. The status bar rounds down, so 15.5 cm shows there as 15 cm, and is too tall for room 1.
 - A door that refuses him goes on waiting. The bottom line says which room is next or what height the guest wants, while he stands there and for two seconds more, unless there's newer news.
 - While he plays, the bottom line has the hint for the first room that's still waiting, unless there's news. That goes by the shift's own order, as the map's list does: 1 to 5 on Day, 3, 1, 2, 4, 5 on Night, 5 to 1 on Countdown, and 4, 2, 3, 1, 5 on Fussy guests. Following the hints leaves five seconds to spare. An arrow shows at a ladder that ↑ or ↓ would take him to, but not once he has taken it or while he's knocked out.
+- Each waiting room has a label, as does the ghost once the clock has started, and he has one on the map. One whose place is out of sight is at the screen's edge, and points to it. Where two would overlap or touch, one moves to the nearest free place: along its edge if it's a pointer, and otherwise up or down, upward by choice. Ladders' arrows never move, and then "you" has first claim, the rooms by number, and "G". On a screen too small to have a free place, the label is left out.
 - While he's knocked out, the bottom line says so in place of any other news. If that fall delivered a key, it also gives the room, the time and the lead over the ghost, within 80 columns.
 - The clock starts at the first move, and stops while the game is paused or suspended. A frame that takes over a fifth of a second counts as only that, so a stall doesn't use up the minute.
 - B works in a run, in a pause and after the end, and the line of keys names it then. It leaves an ordinary pause 90 ticks earlier, with the ghost at that tick too. Moves made at that tick or later are dropped, and any news goes. With 90 ticks or fewer on the clock it does what R does, and before the clock starts it does nothing.

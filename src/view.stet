@@ -4,6 +4,7 @@ import extra/tui { Frame, Style }
 import ./app { App }
 import ./figure
 import ./hints
+import ./labels { Label }
 import ./ladders { Way }
 import ./picture { Picture, Rgb, terminal_color }
 import ./porter { Command, Porter }
@@ -136,49 +137,60 @@ fn draw_hotel(edit frame: Frame, game: App) {
   figure.paint(edit canvas, game.attempt.porter, game.attempt.now, :solid)
   canvas.put_on(edit frame)
 
-  if game.rival is some(rival) and game.phase is not :ready {
-    point_out(edit frame, canvas, head_of(rival.run.porter), "G", 0xd8f0ff)
+  (arrows, names) = (ladder_arrows(canvas, game), name_labels(canvas, game))
+  for label in labels.arrange(arrows, names, frame.columns, frame.rows) {
+    frame.put(label.column, label.row, label.text, badge(label.color))
+  }
+}
+
+// The ghost's comes last, so that it doesn't push the rooms' about as it passes them.
+fn name_labels(canvas: Picture, game: App) -> List<Label> {
+  var names = List<Label>()
+  if game.phase is not :running {
+    names.push(point_out(canvas, head_of(game.attempt.porter), "you", 0xff8080))
   }
 
-  for room in reverse Room.all {
+  for room in Room.all {
     if game.attempt.has_delivered(room) { continue }
-    point_out(edit frame, canvas, (room.x, room.door().top), "{room.number()}", scenery.gold)
+    names.push(point_out(canvas, (room.x, room.door().top), "{room.number()}", scenery.gold))
   }
 
-  if game.phase is :running {
-    prompt_ladders(edit frame, canvas, game.attempt.porter)
-  } else {
-    point_out(edit frame, canvas, head_of(game.attempt.porter), "you", 0xff8080)
+  if game.rival is some(rival) and game.phase is not :ready {
+    names.push(point_out(canvas, head_of(rival.run.porter), "G", 0xd8f0ff))
   }
+
+  names
 }
 
 fn head_of(walker: Porter) -> (Int, Int) { (walker.body.x, walker.body.outline().top) }
 
 // Labels a place from above. If it's out of sight, the label is at the edge, and points to it.
-fn point_out(edit frame: Frame, canvas: Picture, place: (Int, Int), name: Str, color: Rgb) {
+fn point_out(canvas: Picture, place: (Int, Int), name: Str, color: Rgb) -> Label {
+  (columns, rows) = (canvas.width, canvas.height / 2)
   (column, row) = (canvas.column(place.0), canvas.row(place.1).floor_div(2) - 1)
-  label = if column < 0 {
-    "<{name}"
-  } else if column >= frame.columns {
-    "{name}>"
+  (text, keeps_row) = if column < 0 {
+    ("<{name}", false)
+  } else if column >= columns {
+    ("{name}>", false)
   } else if row < -1 {
-    "^{name}"
-  } else if row >= frame.rows {
-    "v{name}"
+    ("^{name}", true)
+  } else if row >= rows {
+    ("v{name}", true)
   } else {
-    "{name}"
+    ("{name}", false)
   }
 
-  left = max(min(column - label.size / 2, frame.columns - label.size), 0)
-  frame.put(left, row.clamp(0, frame.rows - 1), label, badge(color))
+  left = max(min(column - text.size / 2, columns - text.size), 0)
+  Label { text, color, column: left, row: row.clamp(0, rows - 1), keeps_row }
 }
 
-fn prompt_ladders(edit frame: Frame, canvas: Picture, walker: Porter) {
-  if walker.activity is not :free { return }
-  for way in Way.all {
-    climb = walker.climb_in_reach(way) else continue
-    (arrow, rows_down) = if way is :up { (" ↑ ", -4) } else { (" ↓ ", 1) }
+fn ladder_arrows(canvas: Picture, game: App) -> List<Label> {
+  walker = game.attempt.porter
+  if game.phase is not :running or walker.activity is not :free { return [] }
+  Way.all.filter_map(way => {
+    climb = try walker.climb_in_reach(way)
+    (text, rows_down) = if way is :up { (" ↑ ", -4) } else { (" ↓ ", 1) }
     row = canvas.row(walker.body.y) / 2 + rows_down
-    frame.put(canvas.column(climb.ladder.x) - 1, row, arrow, badge(0x80b8e8))
-  }
+    Label { text, color: 0x80b8e8, column: canvas.column(climb.ladder.x) - 1, row }
+  })
 }
