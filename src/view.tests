@@ -412,7 +412,7 @@ test "a porter who can't jump out of the vault is told so, and his run counts if
   // By tick 600 he's running against the wall.
   for tick in [493, 600, 1799] {
     screen.follow(routes.stuck_in_the_vault, until: tick)
-    expect screen.line() == "You're too small to get out of the vault. R starts again."
+    expect screen.line() == "You're too small to get out of the vault. B goes back. R starts again."
   }
 
   screen.run_out_the_clock()
@@ -667,7 +667,7 @@ test "B does nothing before the clock starts, and what R does in the first three
 test "each B goes back three seconds more, and three take him out of the vault" {
   var screen = Screen(shift: :fussy_guests)
   screen.follow(routes.too_tall_for_room_5, until: 460)
-  expect screen.line().contains("too small to get out")
+  expect screen.line() == "You're too small to get out of the vault. B goes back. R starts again."
   for tick in [370, 280, 190] {
     screen.play("b", 0)
     expect screen.is_paused_at(tick)

@@ -179,7 +179,7 @@ test "a porter who's too tall for room 5 and too small to get out is told so, an
   lines = lines_of(:fussy_guests, routes.too_tall_for_room_5, 361, run.time_limit)
   expect lines == [
     (361, "Knocked out! Only a porter of 60 cm or less can fall that far."),
-    (451, "You're too small to get out of the vault. R starts again."),
+    (451, "You're too small to get out of the vault. B goes back. R starts again."),
   ]
 
   var game = routes.new_game(shift: :fussy_guests)
