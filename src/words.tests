@@ -246,3 +246,20 @@ test "the verdict names the medal and what the next one takes, within 80 columns
   )
   expect message(game) == "{said} {ending}" and message(game).char_count() <= 80
 }
+
+test "a line that offers R in a run offers B first, and every line fits in 80 columns" (
+  steps: Steps,
+  from: run.Tick,
+) {
+  (shift, opening) = each<(Shift, Script)>(
+    (:day, routes.stuck_in_the_vault),
+    (:night, routes.for_gold(:night)),
+    (:countdown, small_with_the_key),
+    (:fussy_guests, routes.too_tall_for_room_5),
+  )
+  watch(routes.new_game(shift: shift), opening, from, steps, game => {
+    line = message(game)
+    keys = line.words().filter(word => word is "B" | "R")
+    expect (keys.is_empty() or keys[0] == "B") and line.char_count() <= 80
+  })
+}
