@@ -26,7 +26,7 @@
 - Squeezing takes him down to three fifths of his height, and of his speed while he's on his feet. It doesn't make him narrower, so a hatch judges him by his width.
 - The corridor won't take him below 25 mm. He stops there, and can walk back.
 - A shelf holds 20 kg, and is mended four seconds after it breaks. The boards over the vault hold 250 kg, and stay broken. He can pass through either from below or from the side, and neither feels his weight while he's going up.
-- The vault has no ladder, and a porter under 2.22 m can't jump out of it. Once he's past saving by a late jump from the cellar's edge, and room 5 has its key or would refuse him, the bottom line says that he's too small to get out and that R starts again. Only news of a key or a knockout comes before that, and not room 5's refusal. The clock runs on, and the run counts if he waits for its end.
+- The vault has no ladder, and a porter under 2.22 m can't jump out of it. Once he's past saving by a late jump from the cellar's edge, and room 5 has its key or would refuse him, the bottom line says that he's too small to get out, that B goes back and that R starts again. Only news of a key or a knockout comes before that, and not room 5's refusal. The clock runs on, and the run counts if he waits for its end.
 - A fall of over 3 m knocks out anyone over 60 cm for three seconds, and the run goes on. A floor that gives way, even at its edge, or a ladder that he grabs, breaks the fall.
 - Drafts push anyone under about 90 cm, and the smaller he is, the more. The vent lifts him only under about 42 cm.
 - A key is delivered when he stands at its door, even if he's knocked out there. Only Countdown has an order.

@@ -8,7 +8,7 @@ import ./rooms { Room }
 import ./run
 import ./shifts { Refusal, Shift }
 
-const stuck_message = "You're too small to get out of the vault. R starts again."
+const stuck_message = "You're too small to get out of the vault. B goes back. R starts again."
 
 pub fn seconds(ticks: Int) -> Text { (F64(ticks) / F64(run.ticks_per_second)).to_fixed(2) }
 
