@@ -914,3 +914,19 @@ test "wherever he goes, at 80 by 24 or more, every label shows whole, close to i
 
   check_map(game, size)
 }
+
+fn top_line(game: App, columns: Int) -> Text {
+  var screen = Screen { game, session: ui.Session.new((columns, 24)) }
+  screen.render()
+  screen.text.lines()[0]
+}
+
+test "a narrow window keeps the clock and the rooms, and loses the title first" {
+  (columns, line) = each<(Int, Str)>(
+    (80, " 60.00    1  2  3  4  5   1.80 m  72.0 kg                 THE SHRINKING CORRIDOR"),
+    (60, " 60.00    1  2  3  4  5   1.80 m  72.0 kg"),
+    (50, " 60.00    1  2  3  4  5   1.80 m  72.0 kg"),
+    (40, " 60.00    1  2  3  4  5   1.80 m"),
+  )
+  expect top_line(routes.new_game(), columns) == line
+}
