@@ -930,3 +930,29 @@ test "a narrow window keeps the clock and the rooms, and loses the title first" 
   )
   expect top_line(routes.new_game(), columns) == line
 }
+
+test "at any width, the top line has as many whole parts as fit, in order of importance" (
+  shift: Shift,
+  tick: run.Tick,
+  has_ghost: Bool,
+) {
+  var game = routes.new_game(if has_ghost { routes.gold_run(shift) } else { none }, shift)
+  routes.follow(edit game, routes.for_gold(shift), until: tick)
+  (attempt, body) = (game.attempt, game.attempt.porter.body)
+  rooms =
+    Room.all.map(room => if attempt.has_delivered(room) { " ✓ " } else { " {room.number()} " })
+  var parts: List<Text> = [
+    " {words.seconds(1800 - attempt.now).pad_start(5)} ",
+    rooms.join(""),
+    words.height(body.height),
+    words.weight(body.milligrams()),
+  ]
+  if body.posture is :squeezing { parts.push("squeezing") }
+  parts.push(words.heading(game))
+
+  // The clock and the rooms take 24 columns.
+  for columns in reverse 24..=80 {
+    while parts.join("  ").char_count() > columns { _ = parts.pop() }
+    expect top_line(game, columns).words().list() == parts.join(" ").words().list()
+  }
+}
