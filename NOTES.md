@@ -40,6 +40,7 @@
 - A run in which he went back counts like any other, by its own clock, and is saved without the dropped moves.
 - Keys 1 to 4 leave a shift ready to start, before the clock starts or after a run ends. In a run or a pause they do nothing. R keeps the shift.
 - Before and after a run, the screen lists the shifts, each with its number and its medal, or else how many keys its best run delivered. It gives the chosen one's rule, best run and medal times. A record counts there as soon as its run ends. In a run or a pause, it names the shift.
+- In a narrow window, what doesn't fit on the top line goes whole: first the title or best run, then "squeezing", the weight and the height. The clock and the five rooms take 24 columns, and below that they're cut short.
 - The verdict on a run with no medal says that bronze takes all five keys.
 - A shift's best run has the most keys, and then the earliest last delivery. A tie keeps the old ghost.
 - Only a run that reaches its last key or the end of the minute, with at least one key, can become the ghost.

@@ -65,29 +65,39 @@ fn room_badge(game: App, room: Room) -> Style {
   badge(if game.attempt.has_delivered(room) { scenery.green } else { scenery.gold })
 }
 
+const status_gap = 2
+
 fn status_bar(game: App) {
+  ui.with_size(height: :auto, (columns, _) => ui.row(gap: status_gap, () => status(game, columns)))
+}
+
+// The first part that doesn't fit is left out whole, and so is all that follows it.
+fn status(game: App, columns: Size) {
   ticks_left = run.time_limit - game.attempt.now
   is_late = ticks_left < 10 * run.ticks_per_second
-  body = game.attempt.porter.body
-  ui.row(gap: 2, () => {
-    ui.label(
-      " {words.seconds(ticks_left).pad_start(5)} ",
-      style: badge(if is_late { 0xff6060 } else { 0xffffff }),
-    )
-    ui.row(
-      () => for room in Room.all {
-        mark = if game.attempt.has_delivered(room) { " ✓ " } else { " {room.number()} " }
-        ui.label(mark, style: room_badge(game, room))
-      }
-    )
-    ui.label("{words.height(body.height)}  {words.weight(body.milligrams())}", style: Style {
-      bold: true,
-    })
+  clock = " {words.seconds(ticks_left).pad_start(5)} "
+  ui.label(clock, style: badge(if is_late { 0xff6060 } else { 0xffffff }))
 
-    if body.posture is :squeezing { ui.label("squeezing") }
-    ui.spacer()
-    ui.label(words.heading(game), style: Style { bold: true })
-  })
+  var spare = columns - clock.size - status_gap
+  ui.row(
+    () => for room in Room.all {
+      mark = if game.attempt.has_delivered(room) { " ✓ " } else { " {room.number()} " }
+      ui.label(mark, style: room_badge(game, room))
+      spare -= mark.char_count()
+    }
+  )
+
+  (body, bold) = (game.attempt.porter.body, Style { bold: true })
+  label_if_room(edit spare, words.height(body.height), bold)
+  label_if_room(edit spare, words.weight(body.milligrams()), bold)
+  if body.posture is :squeezing { label_if_room(edit spare, "squeezing", Style {}) }
+  label_if_room(edit spare, words.heading(game), bold, width: :fill)
+}
+
+// One that fills the rest of the row is at its far end.
+fn label_if_room(edit spare: Int, text: Str, style: Style, width: ui.Length = :auto) {
+  spare -= status_gap + text.char_count()
+  if spare >= 0 { ui.label(text, style, align: :right, width) }
 }
 
 // This keeps to three rows, since each one makes the map smaller.
