@@ -435,3 +435,27 @@ test "it warns exactly when a save would fail, and opening and quitting makes or
 
   expect bottom_line(screen) == if can_save { opening_words } else { warning }
 }
+
+test "a silver isn't called a new best once its save finds another game's gold in the file" {
+  run_as_written()
+  Terminal.after(100ms, 8, 4)
+  Signals.after(100ms, :winch)
+  start = 1s + app.tick_time / 2
+  for (tick, command) in routes.delayed(routes.for_gold(:day), 104) {
+    Stdin.after(start + tick * app.tick_time, key_for(command))
+  }
+
+  end = start + 1051 * app.tick_time
+  plan_full_screen(end)
+  Stdin.after(end + 2s, "q")
+  (code, screen) = tasks.all(main, () => {
+    _ = tasks.sleep(500ms)
+    ghost_file.save_if_best("ghost.json", days_gold)
+    screen_after(end + 400ms)
+  })
+
+  expect bottom_line(screen)
+    == "Every key in 35.03 s: silver. Gold takes 35 s. Another game saved a better run"
+  expect screen.contains("[1 Day: silver]") and screen.contains("Best: 5 keys in 35.03 s")
+  expect code == 0 and ghost_file.load("ghost.json").get(:day) == days_gold
+}
