@@ -5,10 +5,12 @@ import system { FakeDisk, FakeEnv, FakeLog, FakeStdin, FakeStdout }
 import tasks
 import unix { FakeTerminal }
 import extra/tui
+import ./ghost
 import ./hints
 import ./medals
 import ./porter
 import ./routes
+import ./words
 
 with Env = FakeEnv { vars: Map(), arguments: ["--ghost", "ghost.json"] },
   Fs, Disk, FileInfo, FileControl = FakeDisk.new(),
@@ -458,4 +460,72 @@ test "a silver isn't called a new best once its save finds another game's gold i
     == "Every key in 35.03 s: silver. Gold takes 35 s. Another game saved a better run"
   expect screen.contains("[1 Day: silver]") and screen.contains("Best: 5 keys in 35.03 s")
   expect code == 0 and ghost_file.load("ghost.json").get(:day) == days_gold
+}
+
+// Each of these is a worse run than the one before, from gold down to running out of time.
+const delays = [3, 160, 320, 880]
+
+type Pace = Int where 0 <= it < 4
+type Step = play(is_night: Bool, Pace) | other_game(is_night: Bool, Pace) | save | failed_save
+type Steps = List<Step> where it.size <= 8
+
+fn shift_for(is_night: Bool) -> Shift {
+  if is_night { :night } else { :day }
+}
+
+fn route(shift: Shift, pace: Pace) -> routes.Script {
+  routes.delayed(routes.for_gold(shift), delays[pace])
+}
+
+// Once a record's save is done, the verdict has to say whether the file has a better run.
+fn check_verdicts(steps: [Step]) {
+  run_as_written()
+  var game = routes.new_game()
+  for step in steps + [:save] {
+    was_waiting = game.unsaved.get(game.attempt.shift) is not none
+    match step {
+      :play(is_night, pace) => {
+        game.choose(shift_for(is_night))
+        game.advance_to(0s)
+        routes.follow(edit game, route(game.attempt.shift, pace), until: 1800)
+      }
+      :other_game(is_night, pace) => {
+        shift = shift_for(is_night)
+        ghost_file.save_if_best("ghost.json", routes.played(shift, route(shift, pace)))
+      }
+      :save => save_records("ghost.json", edit game)
+      :failed_save => save_records("gone/ghost.json", edit game)
+    }
+
+    if game.phase is not :over or game.save_problem is not none { continue }
+    line = words.message(game)
+    in_file = ghost_file.load("ghost.json").get(game.attempt.shift)
+    is_beaten = in_file is some(best) and ghost.beats(best.deliveries, game.attempt.deliveries)
+    (says_beaten, says_best) = (line.contains("Another game"), line.contains("A new best!"))
+    expect line.char_count() <= 80 and (is_beaten or not says_beaten)
+    expect (says_beaten != says_best) == game.has_set_record()
+    if step is :save and was_waiting and game.has_set_record() { expect says_beaten == is_beaten }
+  }
+
+  expect game.save_problem is none and game.unsaved.is_empty()
+}
+
+test "the verdict says that another game saved a better run exactly when it did, on this shift" {
+  set_time_limit(120s)
+  check_verdicts([:other_game(each(false, true), each(0..4)), :play(false, each(0..4))])
+}
+
+test "what a save finds counts only against the runs that it beats, however late it comes" {
+  check_verdicts(
+    each<List<Step>>(
+      [:other_game(false, 1), :play(false, 3), :save, :play(false, 2), :save, :play(false, 0)],
+      [:other_game(false, 1), :play(false, 2), :failed_save, :play(false, 0)],
+      [:other_game(false, 0), :play(false, 2), :failed_save, :play(true, 2)],
+      [:other_game(false, 0), :play(false, 2), :failed_save, :play(false, 3)],
+    )
+  )
+}
+
+test "the verdict agrees with the file, whatever the order of runs and saves" (steps: Steps) {
+  check_verdicts(steps)
 }
