@@ -1,7 +1,7 @@
 # Notes
 
 ## Open questions
-1. What does B do to a record that the run has just set? Its seconds "never happened", but by rules 7 and 11 a worse run never replaces my best and I never lose a medal. So the record stays and is saved, and the run that goes on has to beat it. By rule 7 it's also the ghost from then on, in place of the one that I was racing.
+1. What should the verdict say if another game has saved an equally good run? The file keeps that one, but it isn't better, and the file does hold my score. So the verdict still says "A new best!".
 
 ## Rules that must always hold
 1. Walking a stretch of corridor and returning along it gives me back exactly the size I had, even if I use a service passage in between.
@@ -37,6 +37,7 @@
 - While he's knocked out, the bottom line says so in place of any other news. If that fall delivered a key, it also gives the room, the time and the lead over the ghost, within 80 columns.
 - The clock starts at the first move, and stops while the game is paused or suspended. A frame that takes over a fifth of a second counts as only that, so a stall doesn't use up the minute.
 - B works in a run, in a pause and after the end, and the line of keys names it then. It leaves an ordinary pause 90 ticks earlier, with the ghost at that tick too. Moves made at that tick or later are dropped, and any news goes. With 90 ticks or fewer on the clock it does what R does, and before the clock starts it does nothing.
+- After B, a record that the run has just set stays, is saved, and is the ghost from there. The run that goes on has to beat it.
 - A run in which he went back counts like any other, by its own clock, and is saved without the dropped moves.
 - Keys 1 to 4 leave a shift ready to start, before the clock starts or after a run ends. In a run or a pause they do nothing. R keeps the shift.
 - Before and after a run, the screen lists the shifts, each with its number and its medal, or else how many keys its best run delivered. It gives the chosen one's rule, best run and medal times. A record counts there as soon as its run ends. In a run or a pause, it names the shift.
@@ -44,7 +45,8 @@
 - The verdict on a run with no medal says that bronze takes all five keys.
 - A shift's best run has the most keys, and then the earliest last delivery. A tie keeps the old ghost.
 - Only a run that reaches its last key or the end of the minute, with at least one key, can become the ghost.
-- All four shifts' ghosts are in one file, and a save changes only its own shift's. A file from before there were shifts holds Day's. A game learns of other games' records only when it opens.
+- All four shifts' ghosts are in one file, and a save changes only its own shift's. A file from before there were shifts holds Day's. The list of shifts and the ghost take in other games' records only when the game opens.
+- Once a save has found a better run of the shift in the file, the verdict on a record that it beats says that another game saved a better run, in place of "A new best! R races its ghost." That counts as a save that succeeded. Until the save, which comes within half a second, the record is called a new best.
 - If the folder that `--ghost` names doesn't exist, the game names it on standard error, makes nothing and exits with 1. A missing file in a folder that exists is a first game.
 - The game looks once, as it opens, at whether a save would work. If not, as with a read-only file or folder or a link into a missing folder, it starts anyway, and before each run the bottom line says that records can't be saved, in place of its opening words. That goes once any save succeeds, and a failed save's message comes first. Another game that's saving at that moment is no reason to warn.
 - A ghost file that can't be read is left alone, and the game says so and exits with 1. A failed save is shown and tried again, whichever shift is chosen by then, and exits with 1 if it still fails at the end.

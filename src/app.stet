@@ -28,6 +28,8 @@ pub type App {
   // The chosen shift's run to beat, as far as the clock has got.
   pub readonly rival: Ghost?,
   pub readonly unsaved: Records,
+  // What each shift's last save left in the file, which may be another game's run.
+  pub readonly in_file: Records,
   // What the game found when it opened, until a save succeeds.
   pub readonly can_save: Bool,
   pub readonly save_problem: Text? = none,
@@ -84,7 +86,7 @@ pub type App {
     }
   }
 
-  claim every method except [note_saved] { @can_save == old @can_save }
+  claim every method except [note_saved] { @can_save == old @can_save and @in_file == old @in_file }
   claim every method except [choose, get_ready] { @attempt.shift == old @attempt.shift }
 
 spec fn is_no_worse(before: Run?, after: Run?) -> Bool {
@@ -100,6 +102,7 @@ pub fn App.new(bests: Records, shift: Shift, can_save: Bool = true) -> App {
     to_beat: bests,
     rival: ghost_of(bests.get(shift)),
     unsaved: Records(),
+    in_file: Records(),
     can_save,
   }
 }
@@ -108,6 +111,11 @@ fn ghost_of(best: Run?) -> Ghost? { best.map(record => Ghost(record.shift, recor
 
 pub fn App.has_set_record(self) -> Bool {
   @phase is :over and ghost.is_record(@attempt, @to_beat.get(@attempt.shift))
+}
+
+// Whether a save has found a run of this shift that's better than the one that has just ended.
+pub fn App.is_outdone(self) -> Bool {
+  @in_file.get(@attempt.shift) is some(kept) and ghost.beats(kept.deliveries, @attempt.deliveries)
 }
 
 // A shift's best run, which may be the one that has just ended.
@@ -123,15 +131,16 @@ pub fn App.best(self, shift: Shift) -> read Run? {
 pub fn App.medal(self, shift: Shift) -> Medal? { medals.earned_by(try @best(shift)) }
 
 // A failure is shown for as long as any shift's record is waiting.
-pub fn App.note_saved(edit self, saved: Shift) {
+pub fn App.note_saved(edit self, saved: Shift, kept: Run) {
   claim every shift: Shift {
     @unsaved.get(shift) == if shift == saved { none } else { old @unsaved.get(shift) }
   }
 
   claim @save_problem == if @unsaved.is_empty() { none } else { old @save_problem }
-  claim @can_save
+  claim @can_save and @in_file.get(kept.shift) == kept
 
   @can_save = true
+  @in_file.put(kept)
   @unsaved.remove(saved)
   if @unsaved.is_empty() { @save_problem = none }
 }

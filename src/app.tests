@@ -41,9 +41,9 @@ test "a save's failure is shown until every shift's record is saved" {
   }
 
   game.note_save_failed("the disk is full")
-  game.note_saved(:night)
+  game.note_saved(:night, routes.gold_run(:night))
   expect game.save_problem is not none and game.unsaved.get(:day) == routes.gold_run(:day)
-  game.note_saved(:day)
+  game.note_saved(:day, routes.gold_run(:day))
   expect game.save_problem is none and game.unsaved.is_empty()
 }
 
@@ -55,7 +55,7 @@ test "going back from a record keeps it, and only a better ending takes its plac
   first = routes.played(:day, route)
   var game = routes.new_game(each(none, some(routes.one_key())))
   game.play(route)
-  if each(true, false) { game.note_saved(:day) }
+  if each(true, false) { game.note_saved(:day, first) }
   waiting = game.unsaved
 
   game.go_back()

@@ -87,32 +87,44 @@ pub fn can_save(path: Path) -> Bool {
 }
 
 // Another game may have saved a better run of this shift since this one began, and then that one
-// stays.
-pub fn save_if_best(path: Path, attempt: Run) {
+// stays. Returns the one that the file keeps.
+pub fn save_if_best(path: Path, attempt: Run) -> Run {
   // The ghost of an unfinished run would play on, and might not end as the run did.
   proved require attempt.is_over() and attempt.deliveries.size > 0
 
-  io.update(path, contents => better_of(contents, attempt))
+  var kept = copy attempt
+  io.update(path, contents => {
+    (text, best) = better_of(contents, attempt)
+    kept = best
+    text
+  })
+
+  kept
 }
 
-// Returns what the file should hold. It fails if what's there now isn't a ghost.
-fn better_of(contents: [u8]?, attempt: Run) -> List<u8> {
+// Returns what the file should hold, and the shift's best run in it. It fails if what's there now
+// isn't a ghost.
+fn better_of(contents: [u8]?, attempt: Run) -> (List<u8>, Run) {
+  proved require attempt.deliveries.size > 0
+
   claim if succeeds {
     before = decode(contents)
-    is_beaten = ghost.is_record(attempt, before.best(attempt.shift))
-    if contents is some(text) and not is_beaten {
-      result == text
+    held = before.best(attempt.shift)
+    if contents is some(text) and held is some(best) and not ghost.is_record(attempt, held) {
+      result.0 == text and result.1 == best
     } else {
-      json.spells(result, with_ghost(before, attempt))
+      json.spells(result.0, with_ghost(before, attempt)) and result.1 == attempt
     }
   }
 
   saved = decode(contents)
-  if contents is some(text) and not ghost.is_record(attempt, saved.best(attempt.shift)) {
-    return copy text
+  if contents is some(text)
+      and saved.best(attempt.shift) is some(best)
+      and not ghost.is_record(attempt, best) {
+    return (copy text, best)
   }
 
-  json.encode(with_ghost(saved, attempt)).into_bytes()
+  (json.encode(with_ghost(saved, attempt)).into_bytes(), attempt)
 }
 
 fn with_ghost(saved: Saved, attempt: Run) -> Saved {

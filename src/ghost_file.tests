@@ -9,10 +9,10 @@ with Fs, Disk, FileInfo, FileControl = FakeDisk.new()
 test "a saved run is read back, and only a better one replaces it" {
   (quick, slow) = (routes.one_key(), routes.one_key(late_by: 5))
   expect load("ghost.json").get(:day) is none
-  save_if_best("ghost.json", slow)
+  expect save_if_best("ghost.json", slow) == slow
   expect load("ghost.json").get(:day) == slow
-  save_if_best("ghost.json", quick)
-  save_if_best("ghost.json", slow)
+  expect save_if_best("ghost.json", quick) == quick
+  expect save_if_best("ghost.json", slow) == quick
   expect load("ghost.json").get(:day) == quick
 }
 
@@ -27,8 +27,8 @@ test "each shift's best is kept in the one file, and a save changes no other shi
   for shift in each(Shift.all[..], Shift.all.reversed()[..]) {
     slow = routes.played(shift, routes.delayed(routes.for_gold(shift), 80))
     for attempt in [slow, routes.gold_run(shift)] {
-      save_if_best("ghost.json", attempt)
-      save_if_best("ghost.json", slow)
+      _ = save_if_best("ghost.json", attempt)
+      _ = save_if_best("ghost.json", slow)
       expected.put(attempt)
       expect load("ghost.json") == expected
     }
@@ -54,7 +54,7 @@ test "a file from before there were shifts holds Day's best, and keeps it when N
   expected.put(routes.played(:day, routes.straight_to_room_1))
   expect load("ghost.json") == expected
 
-  save_if_best("ghost.json", golds[1])
+  _ = save_if_best("ghost.json", golds[1])
   expected.put(golds[1])
   expect load("ghost.json") == expected
   expect expected.get(:day)?.deliveries == [run.Delivery { room: :mouse_hole, tick: 161 }]
@@ -87,7 +87,7 @@ test "a crash or a failing disk leaves the old ghost or the new one" {
     `{"stet_version":2,"day":[{"tick":0,"command":"right"},` + `{"tick":23,"command":"jump"}]}`
   io.save("ghost.json", slow)
   simulate(() => sim.with_crashes(() => {
-    save_if_best("ghost.json", quick_run) catch _ {}
+    _ = save_if_best("ghost.json", quick_run) catch _ {}
   }))
 
   Disk.restart(Sim.below(9))
@@ -122,7 +122,7 @@ test "a whole round that was saved earlier still delivers each key at the same t
     == [(:mouse_hole, 161), (:top_shelf, 331), (:perch, 496), (:balcony, 1169), (:vault, 1212)]
   expect path_checksum(saved) == 3_237_877_685
 
-  save_if_best("ghost.json", routes.every_key(hesitation: 1))
+  _ = save_if_best("ghost.json", routes.every_key(hesitation: 1))
   expect Fs.files["ghost.json"] == every_key_file
 }
 
@@ -150,7 +150,7 @@ test "a run that's knocked out at a door, or ends stuck in the vault, is saved w
   )
   var game = routes.new_game()
   routes.follow(edit game, script, until: run.time_limit)
-  save_if_best(
+  _ = save_if_best(
     "ghost.json",
     game.unsaved.get(:day) else panic("a first run with a key is a record"),
   )

@@ -38,12 +38,12 @@ const save_interval = 500ms
 fn save_records(path: Path, edit game: App) {
   for shift in Shift.all {
     record = game.unsaved.get(shift) else continue
-    ghost_file.save_if_best(path, record) catch e {
+    kept = ghost_file.save_if_best(path, record) catch e {
       game.note_save_failed("{e}")
       continue
     }
 
-    game.note_saved(shift)
+    game.note_saved(shift, kept)
   }
 }
 

@@ -64,7 +64,7 @@ test "a first run is saved" {
 
 test "a saved run is the ghost of the next game" {
   run_as_written()
-  ghost_file.save_if_best("ghost.json", routes.every_key())
+  _ = ghost_file.save_if_best("ghost.json", routes.every_key())
   Stdin.after(1s, "d")
   Stdin.after(2s, "q")
   expect main() == 0 and Stdout.out.contains("40.40")
@@ -108,7 +108,7 @@ test "with no --ghost, the run is kept in the state folder" {
 }
 
 test "a ghost that can't be read isn't taken for a missing one" {
-  ghost_file.save_if_best("ghost.json", routes.every_key())
+  _ = ghost_file.save_if_best("ghost.json", routes.every_key())
   Fs.denied = ["ghost.json"]
   Stdin.after(1s, "q")
   expect main() == 1 and Log.lines.any(line => line.contains("can't read the ghost"))
@@ -116,7 +116,7 @@ test "a ghost that can't be read isn't taken for a missing one" {
 
 test "a saved run outlasts a worse one" {
   plan_a_run()
-  ghost_file.save_if_best("ghost.json", routes.every_key())
+  _ = ghost_file.save_if_best("ghost.json", routes.every_key())
   expect main() == 0 and ghost_file.load("ghost.json").get(:day) == routes.every_key()
 }
 
@@ -429,7 +429,7 @@ test "it warns exactly when a save would fail, and opening and quitting makes or
   expect code == 0 and (Fs.files, listing(["near", "far"])) == before
 
   can_save = {
-    ghost_file.save_if_best("{Env.args()[1]}", days_gold)
+    _ = ghost_file.save_if_best("{Env.args()[1]}", days_gold)
     true
   } catch _ {
     false
@@ -452,7 +452,7 @@ test "a silver isn't called a new best once its save finds another game's gold i
   Stdin.after(end + 2s, "q")
   (code, screen) = tasks.all(main, () => {
     _ = tasks.sleep(500ms)
-    ghost_file.save_if_best("ghost.json", days_gold)
+    _ = ghost_file.save_if_best("ghost.json", days_gold)
     screen_after(end + 400ms)
   })
 
@@ -491,7 +491,7 @@ fn check_verdicts(steps: [Step]) {
       }
       :other_game(is_night, pace) => {
         shift = shift_for(is_night)
-        ghost_file.save_if_best("ghost.json", routes.played(shift, route(shift, pace)))
+        _ = ghost_file.save_if_best("ghost.json", routes.played(shift, route(shift, pace)))
       }
       :save => save_records("ghost.json", edit game)
       :failed_save => save_records("gone/ghost.json", edit game)

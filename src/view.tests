@@ -956,3 +956,19 @@ test "at any width, the top line has as many whole parts as fit, in order of imp
     expect top_line(game, columns).words().list() == parts.join(" ").words().list()
   }
 }
+
+test "the longest verdicts fit beside another game's better run, and he races his own ghost" {
+  (late_by, verdict) = each(
+    (314, "Every key in 42.03 s: bronze. Silver takes 42 s."),
+    (854, "Time's up, with 4 of 5 keys. Bronze takes all 5."),
+  )
+  var screen = Screen()
+  screen.follow(routes.delayed(routes.for_gold(:day), late_by), until: run.time_limit)
+  ours = screen.game.attempt
+  screen.game.note_saved(:day, routes.gold_run(:day))
+  screen.render()
+  expect screen.line() == "{verdict} Another game saved a better run"
+
+  screen.play("r", 0)
+  expect screen.game.best(:day) == ours and screen.game.rival?.script == ours.moves
+}

@@ -67,6 +67,9 @@ pub fn message(game: App) -> Text {
     :ready if not game.can_save => "Records can't be saved to the ghost file. Move to start."
     :ready => "The corridor shrinks you. The cellar and the duct don't. Move to start."
     :paused => "Paused. Move to go on."
+    // After the longest verdict, there's no room for a period.
+    :over if game.has_set_record() and game.is_outdone() =>
+      "{verdict(game)} Another game saved a better run"
     :over if game.has_set_record() => "{verdict(game)} A new best! R races its ghost."
     :over => "{verdict(game)} R tries again."
     :running => advice(game)
