@@ -20,17 +20,53 @@ fn Label.meets(self, other: Label) -> Bool {
 
 fn Label.is_clear_of(self, taken: [Label]) -> Bool { taken.all(other => not @meets(other)) }
 
+spec fn share_a_cell(a: Label, b: Label) -> Bool {
+  a.row == b.row
+    and max(a.column, b.column)
+      < min(a.column + a.text.char_count(), b.column + b.text.char_count())
+}
+
+spec fn is_on_screen(label: Label, columns: Int, rows: Int) -> Bool {
+  0 <= label.row < rows and 0 <= label.column <= columns - label.text.char_count()
+}
+
+spec fn shows(placed: [Label], text: Str, columns: Int, rows: Int) -> Bool {
+  any label in placed { label.text == text and is_on_screen(label, columns, rows) }
+}
+
 // Returns `fixed` as it is, and then `wanted`. Where two would meet, the later one moves. It's left
 // out if there's no free place, which takes a screen with fewer rows than there are labels.
 pub fn arrange(fixed: [Label], wanted: [Label], columns: Size, rows: Size) -> List<Label> {
+  claim result.size >= fixed.size and result[..fixed.size] == fixed
+  claim every i in fixed.size..result.size {
+    every j in 0..i { not share_a_cell(result[i], result[j]) }
+  }
+
+  claim if fixed.size + wanted.size <= rows {
+    every label in wanted {
+      if is_on_screen(label, columns, rows) { shows(result, label.text, columns, rows) }
+    }
+  }
+
   var placed = copy fixed, crowded = List<Label>()
 
   // These go first, so that a label that has to move doesn't push out one that needn't.
-  for label in wanted {
+  for at, label in wanted {
+    invariant placed.size + crowded.size == fixed.size + at
+    invariant every done in wanted[..at] { placed.has(done) or crowded.has(done) }
+
     if label.is_clear_of(placed) { placed.push(label) } else { crowded.push(label) }
   }
 
-  for label in crowded {
+  for at, label in crowded {
+    invariant placed.size + crowded.size <= fixed.size + wanted.size + at
+    invariant every other in wanted { placed.has(other) or crowded.has(other) }
+    invariant if fixed.size + wanted.size <= rows {
+      every done in crowded[..at] {
+        if is_on_screen(done, columns, rows) { shows(placed, done.text, columns, rows) }
+      }
+    }
+
     placed.push(moved(label, placed, columns, rows) else continue)
   }
 
@@ -38,6 +74,14 @@ pub fn arrange(fixed: [Label], wanted: [Label], columns: Size, rows: Size) -> Li
 }
 
 fn moved(label: Label, taken: [Label], columns: Size, rows: Size) -> Label? {
+  claim if taken.size < rows { result is not none }
+  claim if result is some(found) {
+    found.text == label.text
+      and found.is_clear_of(taken)
+      and if is_on_screen(label, columns, rows) { is_on_screen(found, columns, rows) }
+  }
+
+  proof rows_outnumber_labels(taken, rows)
   width = label.text.char_count()
   if label.keeps_row and width <= columns {
     in_row = List.filled_by(columns - width + 1, column => Label { ..label, column })
@@ -53,4 +97,15 @@ fn nearest_free(choices: [Label], wanted: Label, taken: [Label]) -> Label? {
     down = choice.row - wanted.row
     (choice.column - wanted.column).abs() + max(-down, 2 * down)
   })
+}
+
+proof fn rows_outnumber_labels(taken: [Label], rows: Size) {
+  claim if taken.size < rows {
+    any row in 0..rows {
+      every other in taken { other.row != row }
+    }
+  }
+
+  used = taken.map(other => other.row)
+  if every row in 0..rows { used.has(row) } { pigeonhole(range_list(0, rows), row => row, used) }
 }

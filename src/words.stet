@@ -1,6 +1,7 @@
 // What the game says to the player.
 import ./app { App }
 import ./body { Body }
+import ./ghost
 import ./hints
 import ./medals
 import ./porter { Mishap }
@@ -57,6 +58,15 @@ pub fn message(game: App) -> Text {
     if has_nothing_to_report(game) and is_first_waiting(game.attempt, room) {
       result == "Room {room.number()}: {hints.hint(game.attempt.shift, room)}"
     }
+  }
+
+  // A record that a save has found to be beaten isn't called a new best.
+  claim if game.has_set_record() and game.save_problem is none {
+    is_beaten = game.in_file.get(game.attempt.shift) is some(kept)
+      and ghost.beats(kept.deliveries, game.attempt.deliveries)
+    result.ends_with(
+      if is_beaten { "Another game saved a better run" } else { "A new best! R races its ghost." }
+    )
   }
 
   if game.phase is not :running and game.save_problem is some(problem) {
