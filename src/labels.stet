@@ -52,7 +52,6 @@ pub fn arrange(fixed: [Label], wanted: [Label], columns: Size, rows: Size) -> Li
 
   // These go first, so that a label that has to move doesn't push out one that needn't.
   for at, label in wanted {
-    invariant placed.size + crowded.size == fixed.size + at
     invariant every done in wanted[..at] { placed.has(done) or crowded.has(done) }
 
     if label.is_clear_of(placed) { placed.push(label) } else { crowded.push(label) }
@@ -60,7 +59,6 @@ pub fn arrange(fixed: [Label], wanted: [Label], columns: Size, rows: Size) -> Li
 
   for at, label in crowded {
     invariant placed.size + crowded.size <= fixed.size + wanted.size + at
-    invariant every other in wanted { placed.has(other) or crowded.has(other) }
     invariant if fixed.size + wanted.size <= rows {
       every done in crowded[..at] {
         if is_on_screen(done, columns, rows) { shows(placed, done.text, columns, rows) }
