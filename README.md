@@ -10,7 +10,7 @@ Giants leap the gap and crash through floors. Tiny porters squeeze into the mous
 
 It looks best in a true-color terminal of at least 80 by 24. All four best runs are kept in the file that `--ghost` names, or else in shrinking-corridor/ghost.json under `$XDG_STATE_HOME` or ~/.local/state. If you name a file in a folder that doesn't exist, the game says so and won't start. If it can't save there for another reason, such as a folder that you can't write in or a link into a missing one, it starts, and the bottom line says so before each run, until a save succeeds. It looks only once, as it opens, so a failure that arises later, such as a full disk, shows only at a save.
 
-A file from before there were shifts holds Day's best, but once this game has saved a record there, the older game can't read it.
+Several games can share the file. If a save finds that another has put a better run of the shift there, that one stays, and the verdict says so. The list of shifts and the ghost go by this game's own bests until you open it again. A file from before there were shifts holds Day's best, but once this game has saved a record there, the older game can't read it.
 
 | Key | What it does |
 |-|-|
@@ -84,6 +84,10 @@ The time of each delivery decides medals and records. That it's the time on the 
 - While the clock runs and you're knocked out, it begins with "Knocked out!".
 - If it says that you're too small to get out of the vault, no move can get your feet as high as the cellar's floor again, and room 5 has its key or would refuse you.
 - While the clock runs, it has the hint for the first room that's still waiting, in the map's order, unless you're knocked out or stuck, or there's news, such as a delivery or a broken shelf. That news goes after two seconds is only tested.
+- The verdict on a record ends by saying that another game saved a better run if that shift's last save kept one that beats it, and otherwise by calling it a new best. A failed save's message comes before either. That the game is told which run a save kept is only tested.
+
+**Labels**
+- Once the labels are arranged, none covers another or a ladder's arrow, and no arrow has moved. None is lost or pushed off the screen, as long as the hotel has a row for each label and arrow. At 80 by 24 it has at least 13 rows, for at most eight. That count, which labels are due, that one moves only if it must and stays close by, and drawing them are only tested.
 
 **The clock**
 - Between one key press and the next, a running clock keeps real time to within a tick, as long as each frame takes under a fifth of a second. It stands still while the game is waiting or paused. That moving or pausing doesn't make it gain or lose time is only tested.
@@ -99,9 +103,9 @@ The time of each delivery decides medals and records. That it's the time on the 
 - That old ghosts still do what they did. Six saved runs in src/old_ghosts, with every shift among them, are replayed tick for tick, and so is random play at nine sizes all over the hotel.
 - That a record does get saved, even if you choose another shift while its save is failing, and is raced in the next game. That an older file is read as Day's best. The file survives other games that save at the same time, crashes and a failing disk.
 - That the clock is told the time at each frame, and which keys start and pause it.
-- That the bottom line does tell you when you're stuck, gives the key of a fall that knocked you out, and fits in 80 columns when it does.
+- That the bottom line does tell you when you're stuck, names B before R, gives the key of a fall that knocked you out, and fits in 80 columns when it does.
 - That the bottom line says which room is next or what height a guest wants, and what the verdict says of medals.
 - That the game won't start if the ghost's folder is missing, and otherwise warns exactly when a save would fail. Read-only files and folders are tried only on a simulated disk.
-- The screen, including the list of shifts and the line of keys, that it fits in 80 by 24, where the player, the ghost and the floors are painted, that the bottom line is drawn, and that an arrow shows at a ladder in reach.
+- The screen, including the list of shifts and the line of keys, that it fits in 80 by 24, that the top line loses only whole parts down to 24 columns, where the player, the ghost and the floors are painted, that the bottom line is drawn, and that an arrow shows at a ladder in reach.
 
 The proofs say nothing about a call that panics. Arithmetic and indexes that aren't proved safe are checked at run time.
