@@ -4,7 +4,8 @@ const above_crates = hotel.cellar_floor + 300
 
 type Stretch = Int where -5000 <= it <= 5000
 
-fn body_at(x: Int, y: Int, height: Height) -> Body {
+// For any test that needs him in one place, at one size.
+pub fn body_at(x: Int, y: Int, height: Height) -> Body {
   Body.at(x, y, height) else panic("he doesn't fit there")
 }
 

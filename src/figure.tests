@@ -1,11 +1,11 @@
-import ./body { Body }
+import ./body { body_at }
 import ./camera
 import ./run { Run }
 import ./scenery
 
 // Returns how many rows of an 80 by 21 view he shows in, with the camera on him.
 fn rows_shown(height: body.Height, look: Look) -> Int {
-  standing = Porter(Body.at(-5500, 0, height) else panic("he doesn't fit there"))
+  standing = Porter(body_at(-5500, 0, height))
   var empty = Picture(80, 21, camera.following(standing), scenery.stone)
   scenery.paint(edit empty, Run())
   var canvas = copy empty

@@ -1,8 +1,4 @@
-import ./body { Height }
-
-fn body_at(x: Int, y: Int, height: Height) -> Body {
-  Body.at(x, y, height) else panic("he doesn't fit there")
-}
+import ./body { body_at }
 
 fn what_breaks(body: Body) -> Material? {
   var floors = Floors.new()

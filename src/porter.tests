@@ -1,11 +1,11 @@
+import ./body { body_at }
 import ./routes
 
 // A porter in a hotel of his own, and all that has gone wrong for him.
 type Trial { porter: Porter, ground: Floors, now: Size = 0, mishaps: List<Mishap> = [] }
 
 fn Trial.new(x: Int, y: Int, height: Height) -> Trial {
-  start = Body.at(x, y, height) else panic("he doesn't fit there")
-  Trial { porter: Porter(start), ground: Floors() }
+  Trial { porter: Porter(body_at(x, y, height)), ground: Floors() }
 }
 
 fn Trial.play(edit self, commands: [Command], ticks: Int) {
@@ -76,7 +76,7 @@ test "a fall of any length knocks him out exactly if it's over 3 m and he's over
   height = each(25, 600, 601, 900, 1800, 2726, 3600, 4616)
   for drop in 500..=hotel.lobby_ceiling - hotel.vault_floor - height by 500 {
     var trial = Trial(-11_000, hotel.vault_floor + drop, height)
-    _ = trial.ground.bear(Body.at(-11_000, hotel.cellar_floor, 3600) else panic("a giant fits"))
+    _ = trial.ground.bear(body_at(-11_000, hotel.cellar_floor, 3600))
     while not trial.porter.is_standing { trial.play([], 1) }
     expect trial.porter.body.y == hotel.vault_floor
     expect (trial.porter.activity == :knocked_out(90)) == (drop > 3000 and height > 600)

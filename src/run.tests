@@ -1,7 +1,13 @@
 import crc
 import random
+import ./body { body_at }
 import ./hotel
 import ./routes
+
+// A run that begins with him there, and not in the lobby.
+fn run_from(start: Body, shift: Shift = :day) -> Run {
+  Run { shift, porter: Porter(start), ground: Floors() }
+}
 
 test "the hints lead to every room within the minute, even with a second lost at each ladder" {
   attempt = routes.every_key(hesitation: each(0, 30))
@@ -23,22 +29,22 @@ test "nothing changes once a run is over" {
 
 test "a porter who breaks the shelf at a door delivers nothing" {
   (height, is_delivered) = each((1100, true), (1200, false))
-  above_shelf = Body.at(-3500, 3500, height) else panic("he doesn't fit there")
-  var attempt = Run { porter: Porter(above_shelf), ground: Floors() }
+  above_shelf = body_at(-3500, 3500, height)
+  var attempt = run_from(above_shelf)
   routes.wait(edit attempt, 60)
   expect attempt.has_delivered(:top_shelf) == is_delivered
 }
 
 test "a tall porter can't deliver to a shelf from the carpet below it" {
-  below = Body.at(-3500, 0, 3600) else panic("he doesn't fit there")
-  var attempt = Run { porter: Porter(below), ground: Floors() }
+  below = body_at(-3500, 0, 3600)
+  var attempt = run_from(below)
   routes.wait(edit attempt, 5)
   expect below.outline().overlaps(Room.top_shelf.door()) and attempt.deliveries == []
 }
 
 test "a shelf that he breaks is back four seconds later" {
-  on_shelf = Body.at(-3400, 650, 1800) else panic("he doesn't fit there")
-  var attempt = Run { porter: Porter(on_shelf), ground: Floors() }
+  on_shelf = body_at(-3400, 650, 1800)
+  var attempt = run_from(on_shelf)
   expect attempt.tick() == :mishap(:broke(:shelf))
   routes.wait(edit attempt, 4 * ticks_per_second - 1)
   expect attempt.ground != Floors()
@@ -64,7 +70,7 @@ test "a step along the cellar doesn't change the size that he gets back to the l
 
 // Presses keys at random for ten seconds, and adds where he is at each tick to the checksum.
 fn flail(start: Body, edit dice: random.Rng, edit checksum: u32) {
-  var attempt = Run { porter: Porter(start), ground: Floors() }
+  var attempt = run_from(start)
   for _ in 0..300 {
     if Command.all.get(dice.below(30)) is some(command) { attempt.obey(command) }
     _ = attempt.tick()
@@ -114,7 +120,7 @@ test "on Countdown, room 1 doesn't take the first key" {
 
 // He stands at the room's door, and the rooms in `done` have their keys.
 fn at_door(shift: Shift, room: Room, height: body.Height, done: [Room] = []) -> Run {
-  at = Body.at(room.x, room.y, height) else panic("he doesn't fit there")
+  at = body_at(room.x, room.y, height)
   deliveries = List.filled_by(done.size, i => Delivery { room: done[i], tick: i })
   Run { shift, porter: Porter(at), ground: Floors(), now: done.size, deliveries }
 }
@@ -152,7 +158,7 @@ test "a fussy guest judges his height to the millimeter, and no other guest does
 }
 
 test "a guest judges his full height, even if he's squeezing" {
-  under_trolley = Body.at(5000, 0, 601) else panic("he doesn't fit there")
-  attempt = Run { shift: :fussy_guests, porter: Porter(under_trolley), ground: Floors() }
+  under_trolley = body_at(5000, 0, 601)
+  attempt = run_from(under_trolley, :fussy_guests)
   expect under_trolley.outline().top == 360 and attempt.refusal(:vault) == :too_tall(600)
 }
