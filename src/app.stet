@@ -33,8 +33,9 @@ pub type App {
   // What the game found when it opened, until a save succeeds.
   pub readonly can_save: Bool,
   pub readonly save_problem: Text? = none,
+  // How long the program had been running at the last frame.
+  pub readonly last_frame: Duration = 0s,
   news: News? = none,
-  last_frame: Duration = 0s,
 }
   claim (@phase is :over) == @attempt.is_over()
 

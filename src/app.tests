@@ -1,11 +1,5 @@
 import ./routes { Script }
 
-// Plays a whole run, in a game whose frames may have begun long ago.
-fn App.play(edit self, script: Script) {
-  @advance_to(0s)
-  routes.follow(edit self, script, until: run.time_limit)
-}
-
 test "a shift is chosen before a run or after it, and not during one" {
   var game = routes.new_game()
   game.choose(:night)
@@ -17,7 +11,7 @@ test "a shift is chosen before a run or after it, and not during one" {
 
   game.restart()
   expect game.attempt == Run(:night)
-  game.play(routes.for_gold(:night))
+  routes.follow(edit game, routes.for_gold(:night))
   game.choose(:fussy_guests)
   expect game.phase == :ready and game.attempt == Run(:fussy_guests)
 }
@@ -27,7 +21,7 @@ test "each shift races its own ghost, and no other" {
   var game = routes.new_game(gold)
   expect game.rival is none
   game.choose(:night)
-  game.play([(0, :jump)])
+  routes.follow(edit game, [(0, :jump)])
   expect game.rival?.run == gold and game.unsaved.is_empty()
   game.choose(:countdown)
   expect game.rival is none
@@ -37,7 +31,7 @@ test "a save's failure is shown until every shift's record is saved" {
   var game = routes.new_game()
   for shift in [Shift.day, :night] {
     game.choose(shift)
-    game.play(routes.for_gold(shift))
+    routes.follow(edit game, routes.for_gold(shift))
   }
 
   game.note_save_failed("the disk is full")
@@ -54,7 +48,7 @@ test "going back from a record keeps it, and only a better ending takes its plac
     routes.for_gold(:day).map(((tick, command)) => (if tick == 933 { 940 } else { tick }, command))
   first = routes.played(:day, route)
   var game = routes.new_game(each(none, some(routes.one_key())))
-  game.play(route)
+  routes.follow(edit game, route)
   if each(true, false) { game.note_saved(:day, first) }
   waiting = game.unsaved
 
@@ -62,8 +56,8 @@ test "going back from a record keeps it, and only a better ending takes its plac
   expect game.phase == :paused and game.best(:day) == first and game.medal(:day) == :gold
   expect game.unsaved == waiting and game.rival?.run == game.attempt
 
-  routes.resume(edit game)
-  routes.follow(edit game, [(910, :down), (940 + late_by, :right)], until: run.time_limit)
+  game.toggle_pause()
+  routes.follow(edit game, [(910, :down), (940 + late_by, :right)])
   expect game.attempt.is_complete() and game.attempt.now == first.now + late_by
   expect game.best(:day) == if is_better { game.attempt } else { first }
   expect game.unsaved.get(:day) == if is_better { some(game.attempt) } else { waiting.get(:day) }
@@ -77,15 +71,14 @@ test "going back brings back the run and the ghost that there were 90 ticks befo
   shift: Shift,
   actions: Actions,
 ) {
-  var game = routes.new_game(routes.gold_run(shift), shift), frames = 0
+  var game = routes.new_game(routes.gold_run(shift), shift)
   var past: List<(Run, Ghost?)> = [(game.attempt, game.rival)]
   for action in actions + [:steer(:right), :wait(100), :go_back] {
     match action {
       :steer(command) => game.steer(command)
       :toggle_pause => game.toggle_pause()
       :wait(ticks) => for _ in 0..ticks {
-        frames += 1
-        game.advance_to(frames * tick_time)
+        routes.next_frame(edit game)
         if game.attempt.now == past.size { past.push((game.attempt, game.rival)) }
       }
       :go_back => {
@@ -125,12 +118,11 @@ test "each shift keeps its best run and its medal, and that run waits to be save
       }
       :play(effort) => {
         game.restart()
-        game.play(script_for(chosen, effort))
+        routes.follow(edit game, script_for(chosen, effort))
         if Int(effort) > Int(efforts[Int(chosen)]) { efforts[Int(chosen)] = effort }
       }
       :abandon => {
         game.restart()
-        game.advance_to(0s)
         routes.follow(edit game, routes.for_gold(chosen), until: 250)
         game.restart()
       }

@@ -149,7 +149,7 @@ test "a run that's knocked out at a door, or ends stuck in the vault, is saved w
     (routes.stuck_in_the_vault, [197, 240]),
   )
   var game = routes.new_game()
-  routes.follow(edit game, script, until: run.time_limit)
+  routes.follow(edit game, script)
   _ = save_if_best(
     "ghost.json",
     game.unsaved.get(:day) else panic("a first run with a key is a record"),

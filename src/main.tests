@@ -486,8 +486,7 @@ fn check_verdicts(steps: [Step]) {
     match step {
       :play(is_night, pace) => {
         game.choose(shift_for(is_night))
-        game.advance_to(0s)
-        routes.follow(edit game, route(game.attempt.shift, pace), until: 1800)
+        routes.follow(edit game, route(game.attempt.shift, pace))
       }
       :other_game(is_night, pace) => {
         shift = shift_for(is_night)

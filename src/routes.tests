@@ -101,22 +101,19 @@ pub fn new_game(best: Run? = none, shift: Shift = :day) -> App {
 // Each command, and the tick at which it's given.
 pub type Script = List<(Int, Command)>
 
+// Lets a tick of real time pass, whether or not the run's clock is going.
+pub fn next_frame(edit game: App) { game.advance_to(game.last_frame + app.tick_time) }
+
 // Plays on until the tick `until`, or the end of the run, and makes each move that's due before it.
-pub fn follow(edit game: App, script: Script, until: Int) {
+pub fn follow(edit game: App, script: Script, until: Int = run.time_limit) {
   while game.attempt.now < until and game.phase is not :over {
     for (tick, command) in script {
       if tick == game.attempt.now { game.steer(command) }
     }
 
     if game.phase is not :running { panic("the script doesn't start the clock") }
-    game.advance_to((game.attempt.now + 1) * app.tick_time)
+    next_frame(edit game)
   }
-}
-
-// Ends a pause. `follow` takes each frame's time from the run's clock, which may have gone back.
-pub fn resume(edit game: App) {
-  game.advance_to(game.attempt.now * app.tick_time)
-  game.toggle_pause()
 }
 
 // This brings him back to the lobby at 3.6 m.

@@ -2,7 +2,6 @@
 import ./camera
 import ./floors { Floors }
 import ./geometry { Rect }
-import ./ghost
 import ./hotel
 import ./records { Records }
 import ./routes
@@ -156,7 +155,7 @@ fn Screen.in_phase(phase: app.Phase) -> Screen {
   var screen = Screen((20, 6))
   if phase is not :ready { screen.play(" ", 2) }
   if phase is :paused { screen.play("m", 0) }
-  if phase is :over { screen.run_out_the_clock() }
+  if phase is :over { screen.follow([]) }
   expect screen.game.phase == phase
   screen
 }
@@ -226,12 +225,6 @@ fn Screen.deliver_first_key(edit self) {
   @play(" ", 145)
 }
 
-// Only the last frame is drawn, to keep the tests quick.
-fn Screen.run_out_the_clock(edit self) {
-  while @game.phase is :running { @game.advance_to((@game.attempt.now + 1) * app.tick_time) }
-  @render()
-}
-
 test "a better run becomes the ghost, and a worse one doesn't" {
   (best, standing, is_beaten) = each(
     (routes.one_key(late_by: 30), "1.00 s ahead of the ghost", true),
@@ -241,7 +234,7 @@ test "a better run becomes the ghost, and a worse one doesn't" {
   screen.deliver_first_key()
   expect screen.text.contains(standing) and screen.game.rival?.run.now == screen.game.attempt.now
 
-  screen.run_out_the_clock()
+  screen.follow([])
   expect screen.text.contains("Time's up, with 1 of 5")
   expect screen.text.contains("A new best!") == is_beaten
   expect (screen.game.unsaved.get(:day) is not none) == is_beaten
@@ -292,8 +285,7 @@ fn fills(pixels: [(Int, Int)], outline: Rect, game: App) -> Bool {
 // The player stays where he starts.
 fn watching(best: run.Run?, ticks: Int) -> App {
   var game = routes.new_game(best)
-  game.steer(:jump)
-  for tick in 1..=ticks { game.advance_to(tick * app.tick_time) }
+  routes.follow(edit game, [(0, :jump)], until: ticks)
   game
 }
 
@@ -326,16 +318,9 @@ test "the ghost's label is over its head" {
 
 test "a shelf that the player breaks is gone from the screen, and one that the ghost breaks isn't" {
   is_player = each(true, false)
-  onto_shelf: List<run.Move> = [
-    run.Move { tick: 0, command: :jump },
-    run.Move { tick: 9, command: :left },
-  ]
-  var game = routes.new_game(ghost.replay(:day, if is_player { [] } else { onto_shelf }))
-  game.steer(:jump)
-  for tick in 0..34 {
-    if is_player and tick == 9 { game.steer(:left) }
-    game.advance_to((tick + 1) * app.tick_time)
-  }
+  onto_shelf: routes.Script = [(0, :jump), (9, :left)]
+  var game = routes.new_game(routes.played(:day, if is_player { [] } else { onto_shelf }))
+  routes.follow(edit game, if is_player { onto_shelf } else { [(0, :jump)] }, until: 34)
 
   canvas = Picture(wide.0, wide.1, game.camera, scenery.stone)
   color = pixels_of(game).get((canvas.column(-3400), canvas.row(650)))
@@ -371,8 +356,10 @@ test "a slower delivery is said to be behind the ghost" {
 }
 
 // Only the last frame is drawn, to keep the tests quick.
-fn Screen.follow(edit self, script: routes.Script, until: Int) {
+fn Screen.follow(edit self, script: routes.Script, until: Int = run.time_limit) {
+  began = @game.last_frame
   routes.follow(edit @game, script, until)
+  @session.advance(@game.last_frame - began)
   @render()
 }
 
@@ -415,7 +402,7 @@ test "a porter who can't jump out of the vault is told so, and his run counts if
     expect screen.line() == "You're too small to get out of the vault. B goes back. R starts again."
   }
 
-  screen.run_out_the_clock()
+  screen.follow([])
   expect screen.line().starts_with("Time's up, with 2 of 5 keys. Bronze takes all 5. A new best!")
   expect screen.game.unsaved.get(:day)?.deliveries.map(delivery => (delivery.room, delivery.tick))
     == [(:balcony, 197), (:vault, 240)]
@@ -552,7 +539,7 @@ test "after a run, the list has the better of it and the old best, and the ghost
     each((104, 103, "0.03 s ahead of the ghost"), (103, 104, "0.03 s behind the ghost"))
   route = routes.for_gold(:day)
   var screen = Screen(best: routes.played(:day, routes.delayed(route, old_delay)))
-  screen.follow(routes.delayed(route, delay), until: run.time_limit)
+  screen.follow(routes.delayed(route, delay))
   rows = screen.shift_rows(3)
   expect rows[0] == "[1 Day: gold] 2 Night: - 3 Countdown: - 4 Fussy guests: -"
   expect rows[2].starts_with("Best: 5 keys in 35.00 s, gold.") and screen.text.count(lead) == 5
@@ -599,13 +586,6 @@ test "the line of keys names B once the clock has started, and fits in 80 column
     == "←→ run  Space jump  ↑ climb  ↓ stop/down  {keys}  R restart  Q quit"
 }
 
-// Presses P, and plays on.
-fn Screen.go_on(edit self, script: routes.Script, until: Int) {
-  @game.advance_to(@game.attempt.now * app.tick_time)
-  @play("p", 0)
-  @follow(script, until)
-}
-
 fn Screen.clock(self) -> Str {
   @text.lines()[0].words().first() else panic("there's a clock")
 }
@@ -625,9 +605,10 @@ test "B takes back a missed leap, and the run goes on to gold" {
   expect not attempt.porter.is_standing and attempt.ground == Floors() and attempt.deliveries == []
 
   // The news of room 5's key has gone.
-  screen.go_on([], until: 141)
+  screen.play("p", 0)
+  screen.follow([], until: 141)
   expect screen.line() == "Room 1: {hints.hint(:day, :mouse_hole)}"
-  screen.follow(routes.for_gold(:day), until: run.time_limit)
+  screen.follow(routes.for_gold(:day))
   expect screen.line() == "Every key in 31.57 s: gold. A new best! R races its ghost."
   expect screen.game.unsaved.get(:day) == routes.gold_run(:day)
 }
@@ -640,7 +621,8 @@ test "B drops a move that was made at the tick that it goes back to, and keeps o
   expect screen.is_paused_at(pressed_at - 90)
   expect screen.game.attempt.porter.is_standing == is_standing
 
-  screen.go_on([], until: run.time_limit)
+  screen.play("p", 0)
+  screen.follow([])
   expect screen.game.attempt.deliveries.map(delivery => (delivery.room.number(), delivery.tick))
     == if key_at is some(tick) { [(1, tick)] } else { [] }
 }
@@ -677,7 +659,8 @@ test "each B goes back three seconds more, and three take him out of the vault" 
   expect screen.text.contains("2.42 m") and attempt.has_delivered(:balcony)
   boards = floors.layout.find_where(floor => floor.material is :boards) else panic("no boards")
   expect attempt.ground.conditions[boards] is :broken(_)
-  screen.go_on([], until: 190)
+  screen.play("p", 0)
+  screen.follow([], until: 190)
   expect screen.line() == "Room 2: {hints.hint(:fussy_guests, :top_shelf)}"
 }
 
@@ -690,13 +673,14 @@ test "B takes the ghost back too" {
   rival = (screen.game.rival else panic("there's a best run")).run
   expect rival.now == 110 and rival.deliveries == [] and rival.porter.body.is_in_corridor()
   expect words.height(rival.porter.body.height) == "62 cm"
-  screen.go_on([], until: 200)
+  screen.play("p", 0)
+  screen.follow([], until: 200)
   expect screen.game.rival?.run.delivery_time(:mouse_hole) == 161
 }
 
 test "B after the minute leaves an ordinary pause, with three seconds to go" {
   var screen = Screen(best: routes.gold_run(:day))
-  screen.follow(routes.straight_to_room_1, until: run.time_limit)
+  screen.follow(routes.straight_to_room_1)
   expect screen.line().starts_with("Time's up")
   for key in ["b", "2"] {
     screen.play(key, 0)
@@ -709,13 +693,14 @@ test "B after the minute leaves an ordinary pause, with three seconds to go" {
 test "B after the last key takes it back, and it can be delivered again" {
   verdict = "Every key in 35.03 s: silver. Gold takes 35 s. R tries again."
   var screen = Screen(best: routes.gold_run(:day))
-  screen.follow(routes.delayed(routes.for_gold(:day), 104), until: run.time_limit)
+  screen.follow(routes.delayed(routes.for_gold(:day), 104))
   expect screen.line() == verdict
 
   screen.play("b", 0)
   expect screen.is_paused_at(961)
   expect Room.all.filter(room => not screen.game.attempt.has_delivered(room)) == [:perch]
-  screen.go_on([(1014, :down), (1037, :right)], until: run.time_limit)
+  screen.play("p", 0)
+  screen.follow([(1014, :down), (1037, :right)])
   expect screen.line() == verdict
 }
 
@@ -734,7 +719,8 @@ test "if B goes back into a knockout, the line says so again, with the key of th
   var screen = Screen()
   screen.follow(routes.fall_to_the_vault, until: 400)
   screen.play("b", 0)
-  screen.go_on([], until: 310)
+  screen.play("p", 0)
+  screen.follow([], until: 310)
   expect screen.line() == "Knocked out! Room 5 has its key at 9.63 s."
 }
 
@@ -756,9 +742,7 @@ test "pointers at the same edge of the screen all show" {
 test "the map has you, the ghost and every room, when he's with the ghost at room 1's door" {
   var screen = Screen(best: routes.played(:day, routes.straight_to_room_1))
   screen.follow(routes.straight_to_room_1, until: 156)
-  screen.play("m", 0)
-  for frame in 157..250 { screen.game.advance_to(frame * app.tick_time) }
-  screen.render()
+  screen.play("m", 93)
   names = ["you", "G", "1", "2", "3", "4", "5"]
   expect screen.game.camera == camera.whole_hotel
   expect names.filter(name => screen.hotel().count(name) == 1) == names[..]
@@ -873,7 +857,7 @@ fn check_map(start: App, size: (Int, Int)) {
   var game = copy start
   game.toggle_pause()
   for frame in 1..=60 {
-    game.advance_to((game.attempt.now + frame) * app.tick_time)
+    routes.next_frame(edit game)
     if frame <= 6 or frame % 10 == 0 { check_labels(game, size) }
   }
 }
@@ -963,7 +947,7 @@ test "the longest verdicts fit beside another game's better run, and he races hi
     (854, "Time's up, with 4 of 5 keys. Bronze takes all 5."),
   )
   var screen = Screen()
-  screen.follow(routes.delayed(routes.for_gold(:day), late_by), until: run.time_limit)
+  screen.follow(routes.delayed(routes.for_gold(:day), late_by))
   ours = screen.game.attempt
   screen.game.note_saved(:day, routes.gold_run(:day))
   screen.render()

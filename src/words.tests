@@ -183,7 +183,7 @@ test "a porter who's too tall for room 5 and too small to get out is told so, an
   ]
 
   var game = routes.new_game(shift: :fussy_guests)
-  routes.follow(edit game, routes.too_tall_for_room_5, until: run.time_limit)
+  routes.follow(edit game, routes.too_tall_for_room_5)
   expect game.attempt.porter.body.height == 1800 and game.medal(:fussy_guests) is none
   expect game.unsaved.get(:fussy_guests)?.deliveries == [run.Delivery { room: :balcony, tick: 42 }]
 }
@@ -239,11 +239,7 @@ test "the verdict names the medal and what the next one takes, within 80 columns
   (best, ending) =
     each((none, "A new best! R races its ghost."), (some(routes.gold_run(shift)), "R tries again."))
   var game = routes.new_game(best, shift)
-  routes.follow(
-    edit game,
-    if late_by == 0 { script } else { routes.delayed(script, late_by) },
-    1800,
-  )
+  routes.follow(edit game, if late_by == 0 { script } else { routes.delayed(script, late_by) })
   expect message(game) == "{said} {ending}" and message(game).char_count() <= 80
 }
 
