@@ -42,12 +42,12 @@ test "a save's failure is shown until every shift's record is saved" {
 }
 
 test "going back from a record keeps it, and only a better ending takes its place" {
-  // Day's quick way ends by going down at tick 910, and right at 933. This one dawdles until 940.
+  // Day's gold route ends by going down at tick 910, and right at 933. This one dawdles until 940.
   (late_by, is_better) = each((104, false), (0, false), (-1, true))
   route =
     routes.for_gold(:day).map(((tick, command)) => (if tick == 933 { 940 } else { tick }, command))
   first = routes.played(:day, route)
-  var game = routes.new_game(each(none, some(routes.one_key())))
+  var game = routes.new_game(each(none, some(routes.one_key_run())))
   routes.follow(edit game, route)
   if each(true, false) { game.note_saved(:day, first) }
   waiting = game.unsaved

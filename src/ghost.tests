@@ -28,7 +28,7 @@ test "at every tick, a ghost is where the porter was, at his size" (
 }
 
 test "more keys make a record, then less time, and a tie or no keys doesn't" {
-  (quick, slow, all) = (routes.one_key(), routes.one_key(late_by: 1), routes.every_key())
+  (quick, slow, all) = (routes.one_key_run(), routes.one_key_run(late_by: 1), routes.every_key())
   expect is_record(slow, none) and is_record(quick, slow) and is_record(all, quick)
   expect not is_record(slow, quick) and not is_record(quick, all)
   expect not is_record(quick, quick) and not is_record(replay(:day, []), none)

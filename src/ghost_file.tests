@@ -7,7 +7,7 @@ import ./routes
 with Fs, Disk, FileInfo, FileControl = FakeDisk.new()
 
 test "a saved run is read back, and only a better one replaces it" {
-  (quick, slow) = (routes.one_key(), routes.one_key(late_by: 5))
+  (quick, slow) = (routes.one_key_run(), routes.one_key_run(late_by: 5))
   expect load("ghost.json").get(:day) is none
   expect save_if_best("ghost.json", slow) == slow
   expect load("ghost.json").get(:day) == slow
@@ -17,9 +17,9 @@ test "a saved run is read back, and only a better one replaces it" {
 }
 
 test "when several games save at once, the best run is kept" {
-  attempts = each([0, 1, 2], [2, 0, 1], [2, 1, 0]).map(late_by => routes.one_key(late_by))
+  attempts = each([0, 1, 2], [2, 0, 1], [2, 1, 0]).map(late_by => routes.one_key_run(late_by))
   _ = tasks.map(attempts, attempt => save_if_best("ghost.json", attempt))
-  expect load("ghost.json").get(:day) == routes.one_key()
+  expect load("ghost.json").get(:day) == routes.one_key_run()
 }
 
 test "each shift's best is kept in the one file, and a save changes no other shift's" {
@@ -51,7 +51,7 @@ test "games that save at once keep the better run of every shift" {
 test "a file from before there were shifts holds Day's best, and keeps it when Night's is saved" {
   io.save("ghost.json", `{"moves":[{"tick":0,"command":"right"},{"tick":23,"command":"jump"}]}`)
   var expected = Records()
-  expected.put(routes.played(:day, routes.straight_to_room_1))
+  expected.put(routes.one_key_run())
   expect load("ghost.json") == expected
 
   _ = save_if_best("ghost.json", golds[1])
@@ -72,12 +72,12 @@ test "a file that isn't a ghost is refused, and left alone" {
   )
   Fs.files["ghost.json"] = copy contents.bytes
   expect load("ghost.json") fails json.Error { .. }
-  expect save_if_best("ghost.json", routes.one_key()) fails json.Error { .. }
+  expect save_if_best("ghost.json", routes.one_key_run()) fails json.Error { .. }
   expect Fs.files["ghost.json"] == contents
 }
 
 // This is played when the tests are built, so that each simulated run has less to do.
-const quick_run = routes.one_key()
+const quick_run = routes.one_key_run()
 
 test "a crash or a failing disk leaves the old ghost or the new one" {
   // The old ghost stops at its door, which makes it cheaper to replay in each simulated run.

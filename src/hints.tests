@@ -2,7 +2,7 @@ import ./hotel
 import ./routes { go, wait }
 import ./run { Run }
 
-test "each shift has a hint for every room, in the owner's order, that fits in 80 columns" {
+test "each shift takes the rooms in its own order, and every hint fits in 80 columns" {
   expect Shift.all.map(shift => order(shift).map(room => room.number()))
     == [[1, 2, 3, 4, 5], [3, 1, 2, 4, 5], [5, 4, 3, 2, 1], [4, 2, 3, 1, 5]]
   expect "Room 1: {hint(each(Shift.all), each(Room.all))}".char_count() <= 80

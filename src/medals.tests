@@ -1,6 +1,6 @@
 import ./routes
 
-test "the owner's way round each shift earns gold, and a run with no keys earns nothing" {
+test "each shift's gold route earns gold, and a run with no keys earns nothing" {
   shift = each(Shift.all)
   expect earned_by(routes.gold_run(shift)) == :gold and earned_by(routes.played(shift, [])) is none
 }

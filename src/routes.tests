@@ -18,20 +18,6 @@ pub fn go(edit attempt: Run, command: Command, until: fn(Body) -> Bool) {
   while not attempt.is_over() and not until(attempt.porter.body) { _ = attempt.tick() }
 }
 
-// Delivers the first key, and lets the minute run out.
-pub fn one_key(late_by: Int = 0) -> Run {
-  var attempt = Run()
-  wait(edit attempt, late_by)
-  to_mouse_hole(edit attempt)
-  wait(edit attempt, run.time_limit)
-  attempt
-}
-
-fn to_mouse_hole(edit attempt: Run) {
-  go(edit attempt, :right, at => at.x > 2500)
-  go(edit attempt, :jump, at => at.x > 21_000)
-}
-
 // Goes out by the cellar, and comes up the ladder at `x`.
 pub fn through_cellar(edit attempt: Run, x: Int, hesitation: Int) {
   go(edit attempt, :down, at => at.y == hotel.cellar_floor)
@@ -49,7 +35,8 @@ pub fn through_cellar(edit attempt: Run, x: Int, hesitation: Int) {
 // Follows the rooms' hints in order, and pauses for `hesitation` ticks after each ladder.
 pub fn every_key(hesitation: Int = 0) -> Run {
   var attempt = Run()
-  to_mouse_hole(edit attempt)
+  go(edit attempt, :right, at => at.x > 2500)
+  go(edit attempt, :jump, at => at.x > 21_000)
 
   go(edit attempt, :left, at => at.x < 19_500)
   go(edit attempt, :up, at => at.y == hotel.duct_floor)
@@ -166,7 +153,7 @@ const fussy_gold: Script = [(0, :left), (13, :jump), (42, :right), (55, :down)]
 pub const too_tall_for_room_5: Script = fussy_gold.filter(((tick, _)) => tick <= 171)
   + [(206, :down), (224, :left), (271, :jump), (288, :up), (307, :left)]
 
-// The owner's quick way round each shift.
+// A way round each shift that's quick enough for gold.
 pub fn for_gold(shift: Shift) -> Script {
   match shift {
     :day => day_gold
@@ -190,8 +177,13 @@ pub fn played(shift: Shift, script: Script) -> Run {
 
 pub fn gold_run(shift: Shift) -> Run { played(shift, for_gold(shift)) }
 
-// At 1.8 m, this brings him to room 1's door at tick 161.
-pub const straight_to_room_1: Script = [(0, :right), (23, :jump)]
+// At 1.8 m, this brings him straight to room 1's door at tick 161.
+pub const for_one_key: Script = [(0, :right), (23, :jump)]
+
+// He delivers that key on Day, and lets the minute run out.
+pub fn one_key_run(late_by: Int = 0) -> Run {
+  played(:day, for_one_key.map(((tick, command)) => (tick + late_by, command)))
+}
 
 // Whether he can get his feet up to the cellar's floor. He tries the best way there is, which is to
 // run at the barrels and jump whenever he can, for long enough to get over a knockout first.

@@ -16,7 +16,7 @@ test "the hints lead to every room within the minute, even with a second lost at
 }
 
 test "a room takes its key once, and the run ends after exactly a minute" {
-  attempt = routes.one_key()
+  attempt = routes.one_key_run()
   expect attempt.deliveries.size == 1 and attempt.now == 1800 and not attempt.is_complete()
 }
 
@@ -100,7 +100,7 @@ test "each shift starts in the same place, at its own height" {
   expect starts.all(at => (at.x, at.y) == (-2000, 0))
 }
 
-test "the owner's way round each shift delivers each key at its tick" {
+test "each shift's gold route delivers each key at its tick" {
   (shift, keys) = each<(Shift, List<(Int, Tick)>)>(
     (:day, [(4, 197), (5, 240), (1, 620), (2, 790), (3, 947)]),
     (:night, [(3, 176), (1, 289), (2, 856), (4, 1299), (5, 1341)]),
@@ -114,8 +114,8 @@ test "the owner's way round each shift delivers each key at its tick" {
 }
 
 test "on Countdown, room 1 doesn't take the first key" {
-  expect routes.played(:day, routes.straight_to_room_1).delivery_time(:mouse_hole) == 161
-  expect routes.played(:countdown, routes.straight_to_room_1).deliveries == []
+  expect routes.one_key_run().delivery_time(:mouse_hole) == 161
+  expect routes.played(:countdown, routes.for_one_key).deliveries == []
 }
 
 // He stands at the room's door, and the rooms in `done` have their keys.

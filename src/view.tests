@@ -227,7 +227,7 @@ fn Screen.deliver_first_key(edit self) {
 
 test "a better run becomes the ghost, and a worse one doesn't" {
   (best, standing, is_beaten) = each(
-    (routes.one_key(late_by: 30), "1.00 s ahead of the ghost", true),
+    (routes.one_key_run(late_by: 30), "1.00 s ahead of the ghost", true),
     (routes.every_key(), "level with the ghost", false),
   )
   var screen = Screen(best: best)
@@ -240,7 +240,7 @@ test "a better run becomes the ghost, and a worse one doesn't" {
   expect (screen.game.unsaved.get(:day) is not none) == is_beaten
 
   screen.play("r", 0)
-  expect screen.game.best(:day) == if is_beaten { routes.one_key() } else { best }
+  expect screen.game.best(:day) == if is_beaten { routes.one_key_run() } else { best }
   expect screen.game.rival?.run.now == 0
 }
 
@@ -292,7 +292,7 @@ fn watching(best: run.Run?, ticks: Int) -> App {
 test "the ghost is painted where it is and at its own size, and so is the player" {
   // The ghost is in the lobby, in the air over the trolley, and then further down the corridor.
   ticks = each(10, 32, 48)
-  (alone, racing) = (watching(none, ticks), watching(routes.one_key(), ticks))
+  (alone, racing) = (watching(none, ticks), watching(routes.one_key_run(), ticks))
   (without, with_ghost) = (pixels_of(alone), pixels_of(racing))
   changed =
     with_ghost.keys().filter(at => without.has(at) and without.get(at) != with_ghost.get(at))
@@ -307,7 +307,7 @@ test "the ghost is painted where it is and at its own size, and so is the player
 }
 
 test "the ghost's label is over its head" {
-  racing = watching(routes.one_key(), 32)
+  racing = watching(routes.one_key_run(), 32)
   var frame = Frame(wide)
   draw_hotel(edit frame, racing)
   at = (racing.rival else panic("there's a best run")).run.porter.body
@@ -328,7 +328,7 @@ test "a shelf that the player breaks is gone from the screen, and one that the g
 }
 
 test "the status bar has the player's size, and not the ghost's" {
-  var screen = Screen(best: routes.one_key())
+  var screen = Screen(best: routes.one_key_run())
   screen.play(" ", 60)
   expect screen.text.contains("1.80 m  72.0 kg")
   screen.play("rd", 20)
@@ -336,7 +336,7 @@ test "the status bar has the player's size, and not the ghost's" {
 }
 
 test "a ghost that's out of sight is pointed to" {
-  var screen = Screen(best: routes.one_key())
+  var screen = Screen(best: routes.one_key_run())
   screen.play(" ", 150)
   expect screen.text.contains("G>")
 }
@@ -349,7 +349,7 @@ test "a run that's abandoned doesn't become the ghost" {
 }
 
 test "a slower delivery is said to be behind the ghost" {
-  var screen = Screen((80, 10), routes.one_key())
+  var screen = Screen((80, 10), routes.one_key_run())
   screen.play(" ", 30)
   screen.deliver_first_key()
   expect screen.text.contains("1.00 s behind the ghost")
@@ -418,7 +418,7 @@ test "a giant in the vault can get out, so he's given the next hint" {
 }
 
 test "once room 1 has its key and that news has gone, the line has room 2's hint" {
-  script: routes.Script = [(0, :right), (23, :jump), (162, :left)]
+  script = routes.for_one_key + [(162, :left)]
   var screen = Screen()
   screen.follow(script, until: 225)
   expect screen.game.attempt.delivery_time(:mouse_hole) == 161
@@ -491,7 +491,7 @@ fn Screen.shift_rows(self, count: Int) -> List<Text> {
 
 test "before a run, it lists the shifts, and the chosen one's rule, best run and medal times" {
   var bests = Records()
-  bests.put(routes.played(:day, routes.straight_to_room_1))
+  bests.put(routes.one_key_run())
   bests.put(routes.gold_run(:night))
   bests.put(routes.played(:fussy_guests, routes.delayed(routes.for_gold(:fussy_guests), 240)))
   var screen = Screen { game: App(bests, :night), session: ui.Session.new((80, 24)) }
@@ -616,7 +616,7 @@ test "B takes back a missed leap, and the run goes on to gold" {
 test "B drops a move that was made at the tick that it goes back to, and keeps one just before" {
   (pressed_at, is_standing, key_at) = each<(Int, Bool, Int?)>((114, false, 161), (113, true, none))
   var screen = Screen()
-  screen.follow(routes.straight_to_room_1, until: pressed_at)
+  screen.follow(routes.for_one_key, until: pressed_at)
   screen.play("b", 0)
   expect screen.is_paused_at(pressed_at - 90)
   expect screen.game.attempt.porter.is_standing == is_standing
@@ -665,7 +665,7 @@ test "each B goes back three seconds more, and three take him out of the vault" 
 }
 
 test "B takes the ghost back too" {
-  var screen = Screen(best: routes.played(:day, routes.straight_to_room_1))
+  var screen = Screen(best: routes.one_key_run())
   screen.follow([(0, :jump)], until: 200)
   expect screen.game.rival?.run.delivery_time(:mouse_hole) == 161
 
@@ -680,7 +680,7 @@ test "B takes the ghost back too" {
 
 test "B after the minute leaves an ordinary pause, with three seconds to go" {
   var screen = Screen(best: routes.gold_run(:day))
-  screen.follow(routes.straight_to_room_1)
+  screen.follow(routes.for_one_key)
   expect screen.line().starts_with("Time's up")
   for key in ["b", "2"] {
     screen.play(key, 0)
@@ -740,8 +740,8 @@ test "pointers at the same edge of the screen all show" {
 }
 
 test "the map has you, the ghost and every room, when he's with the ghost at room 1's door" {
-  var screen = Screen(best: routes.played(:day, routes.straight_to_room_1))
-  screen.follow(routes.straight_to_room_1, until: 156)
+  var screen = Screen(best: routes.one_key_run())
+  screen.follow(routes.for_one_key, until: 156)
   screen.play("m", 93)
   names = ["you", "G", "1", "2", "3", "4", "5"]
   expect screen.game.camera == camera.whole_hotel
