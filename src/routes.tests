@@ -78,11 +78,16 @@ pub fn back_to_lobby(edit attempt: Run) {
   go(edit attempt, :jump, at => at.x < -600)
 }
 
-// A game that has just opened, with at most one ghost.
+// A game that has just opened, with these runs as its shifts' ghosts.
+pub fn game_with(bests: [Run], shift: Shift) -> App {
+  var records = Records()
+  for best in bests { records.put(best) }
+  App(records, shift)
+}
+
+// The same, with at most one ghost.
 pub fn new_game(best: Run? = none, shift: Shift = :day) -> App {
-  var bests = Records()
-  if best is some(record) { bests.put(record) }
-  App(bests, shift)
+  if best is some(record) { game_with([record], shift) } else { game_with([], shift) }
 }
 
 // Each command, and the tick at which it's given.

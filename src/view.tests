@@ -1,32 +1,9 @@
-// A Session runs the view with no terminal.
 import ./camera
 import ./floors { Floors }
 import ./geometry { Rect }
 import ./hotel
-import ./records { Records }
 import ./routes
-
-type Screen { game: App, session: ui.Session, text: Text = "" }
-
-fn Screen.new(size: (Int, Int) = (80, 24), best: run.Run? = none, shift: Shift = :day) -> Screen {
-  var screen = Screen { game: routes.new_game(best, shift), session: ui.Session.new(size) }
-  screen.render()
-  screen
-}
-
-fn Screen.render(edit self) {
-  frame = @session.render((edit provider) => with ui.View = edit provider { show(edit @game) })
-  @text = frame.text()
-}
-
-fn Screen.play(edit self, keys: Str, ticks: Int) {
-  @session.send_keys(keys)
-  @render()
-  for _ in 0..ticks {
-    @session.advance(app.tick_time)
-    @render()
-  }
-}
+import ./screens { Screen }
 
 table key_for(command: Command) -> Str {
   :left  => "\x1b[D"
@@ -60,19 +37,15 @@ test "a late frame catches up, but a long stall doesn't use up the minute" {
   (delay, ticks) = each((100ms, 3), (1h, 6))
   var screen = Screen()
   screen.play("d", 0)
-  screen.session.advance(delay)
-  screen.render()
+  screen.wait(delay)
   expect screen.game.attempt.now == ticks
 }
 
 test "the clock keeps time on a terminal that can't draw 30 frames a second" {
   frame_time = each(40ms, 50ms, 60ms, 120ms)
-  var screen = Screen((20, 6))
+  var screen = Screen(size: (20, 6))
   screen.play(" ", 0)
-  for _ in 0..6s / frame_time {
-    screen.session.advance(frame_time)
-    screen.render()
-  }
+  for _ in 0..6s / frame_time { screen.wait(frame_time) }
 
   expect screen.game.attempt.now == 6 * run.ticks_per_second
 }
@@ -80,7 +53,7 @@ test "the clock keeps time on a terminal that can't draw 30 frames a second" {
 test "a whole round can be played on the arrow keys" {
   set_time_limit(120s)
   planned = routes.every_key()
-  var screen = Screen((60, 10))
+  var screen = Screen(size: (60, 10))
   for move in planned.moves {
     screen.play("", move.tick - screen.game.attempt.now)
     screen.play(key_for(move.command), 0)
@@ -103,7 +76,7 @@ type Spot = over_a_ladder | under_a_ladder | running_past_no_ladder
 
 // He's given time to come to rest, except when he's running.
 fn Screen.at(spot: Spot) -> Screen {
-  var screen = Screen((20, 6))
+  var screen = Screen(size: (20, 6))
   match spot {
     :over_a_ladder => screen.follow([(0, :jump)], until: 30)
     :under_a_ladder => screen.follow([(0, :down)], until: 30)
@@ -141,10 +114,10 @@ test "the arrows, their letters and Space do what README.md says, at a ladder an
 
 test "M, P and Esc each stop the clock and show the map, and then go on" {
   key = each("m", "M", "p", "P", "\x1b")
-  var screen = Screen((80, 12))
+  var screen = Screen(size: (80, 12))
   screen.play("a", 3)
   screen.play(key, 10)
-  expect screen.text.contains("59.90") and screen.line() == "Paused. Move to go on."
+  expect screen.text.contains("59.90") and screen.bottom_line() == "Paused. Move to go on."
   expect Room.all.all(room => screen.text.contains(hints.hint(:day, room)))
   screen.play(key, 3)
   expect screen.text.contains("59.80") and not screen.text.contains(hints.hint(:day, :vault))
@@ -152,7 +125,7 @@ test "M, P and Esc each stop the clock and show the map, and then go on" {
 }
 
 fn Screen.in_phase(phase: app.Phase) -> Screen {
-  var screen = Screen((20, 6))
+  var screen = Screen(size: (20, 6))
   if phase is not :ready { screen.play(" ", 2) }
   if phase is :paused { screen.play("m", 0) }
   if phase is :over { screen.follow([]) }
@@ -164,7 +137,7 @@ test "R starts again and Q quits, whether he's waiting, running, paused or done"
   var screen = Screen.in_phase(each(app.Phase.all))
   key = each("r", "R", "q", "Q")
   screen.play(key, 0)
-  expect screen.session.has_quit() == (key is "q" | "Q")
+  expect screen.has_quit() == (key is "q" | "Q")
   if key is "r" | "R" {
     expect screen.game.attempt == run.Run() and screen.game.phase == :ready
   }
@@ -184,7 +157,7 @@ test "keys 1 to 4 leave a shift ready before or after a run, and do nothing in a
 }
 
 test "the status bar has the chosen shift's height, and R keeps the shift" {
-  var screen = Screen(shift: :fussy_guests)
+  var screen = Screen(routes.new_game(shift: :fussy_guests))
   expect screen.text.contains("3.60 m")
   for keys in ["2", "50", " 1", "m1", "r"] {
     screen.play(keys, 1)
@@ -210,12 +183,12 @@ test "no key that README.md leaves out does anything" {
   for key in keys {
     screen.play(key, 0)
     expect screen.game.phase == phase and screen.game.attempt == attempt
-    expect not screen.session.has_quit()
+    expect not screen.has_quit()
   }
 }
 
 test "a screen of any size can be drawn" {
-  var screen = Screen((each(0, 1, 7, 250), each(0, 1, 4, 9, 70)))
+  var screen = Screen(size: (each(0, 1, 7, 250), each(0, 1, 4, 9, 70)))
   screen.play("d ", 2)
   expect screen.game.attempt.now == 2
 }
@@ -230,7 +203,7 @@ test "a better run becomes the ghost, and a worse one doesn't" {
     (routes.one_key_run(late_by: 30), "1.00 s ahead of the ghost", true),
     (routes.every_key(), "level with the ghost", false),
   )
-  var screen = Screen(best: best)
+  var screen = Screen(routes.new_game(best))
   screen.deliver_first_key()
   expect screen.text.contains(standing) and screen.game.rival?.run.now == screen.game.attempt.now
 
@@ -328,7 +301,7 @@ test "a shelf that the player breaks is gone from the screen, and one that the g
 }
 
 test "the status bar has the player's size, and not the ghost's" {
-  var screen = Screen(best: routes.one_key_run())
+  var screen = Screen(routes.new_game(routes.one_key_run()))
   screen.play(" ", 60)
   expect screen.text.contains("1.80 m  72.0 kg")
   screen.play("rd", 20)
@@ -336,7 +309,7 @@ test "the status bar has the player's size, and not the ghost's" {
 }
 
 test "a ghost that's out of sight is pointed to" {
-  var screen = Screen(best: routes.one_key_run())
+  var screen = Screen(routes.new_game(routes.one_key_run()))
   screen.play(" ", 150)
   expect screen.text.contains("G>")
 }
@@ -349,35 +322,21 @@ test "a run that's abandoned doesn't become the ghost" {
 }
 
 test "a slower delivery is said to be behind the ghost" {
-  var screen = Screen((80, 10), routes.one_key_run())
+  var screen = Screen(routes.new_game(routes.one_key_run()), size: (80, 10))
   screen.play(" ", 30)
   screen.deliver_first_key()
   expect screen.text.contains("1.00 s behind the ghost")
-}
-
-// Only the last frame is drawn, to keep the tests quick.
-fn Screen.follow(edit self, script: routes.Script, until: Int = run.time_limit) {
-  began = @game.last_frame
-  routes.follow(edit @game, script, until)
-  @session.advance(@game.last_frame - began)
-  @render()
-}
-
-// The message, which is just above the list of keys.
-fn Screen.line(self) -> Str {
-  lines = @text.lines()
-  lines[lines.size - 2].trim()
 }
 
 test "a fall to a door is said to knock him out and deliver its key, for as long as he's down" {
   var screen = Screen()
   for tick in [290, 370] {
     screen.follow(routes.fall_to_the_vault, until: tick)
-    expect screen.line() == "Knocked out! Room 5 has its key at 9.63 s."
+    expect screen.bottom_line() == "Knocked out! Room 5 has its key at 9.63 s."
   }
 
   screen.follow(routes.fall_to_the_vault, until: 380)
-  expect screen.line() == "Room 1: {hints.hint(:day, :mouse_hole)}"
+  expect screen.bottom_line() == "Room 1: {hints.hint(:day, :mouse_hole)}"
 }
 
 test "a jump before that fall makes it 8.296 m, and it too knocks him out and delivers the key" {
@@ -387,7 +346,7 @@ test "a jump before that fall makes it 8.296 m, and it too knocks him out and de
   expect screen.game.attempt.porter.fall_start - hotel.vault_floor == 8296
   screen.follow(script, until: 291)
   expect screen.game.attempt.porter.activity is :knocked_out(_)
-  expect screen.line() == "Knocked out! Room 5 has its key at 9.70 s."
+  expect screen.bottom_line() == "Knocked out! Room 5 has its key at 9.70 s."
 }
 
 test "a porter who can't jump out of the vault is told so, and his run counts if he waits" {
@@ -399,11 +358,13 @@ test "a porter who can't jump out of the vault is told so, and his run counts if
   // By tick 600 he's running against the wall.
   for tick in [493, 600, 1799] {
     screen.follow(routes.stuck_in_the_vault, until: tick)
-    expect screen.line() == "You're too small to get out of the vault. B goes back. R starts again."
+    expect screen.bottom_line()
+      == "You're too small to get out of the vault. B goes back. R starts again."
   }
 
   screen.follow([])
-  expect screen.line().starts_with("Time's up, with 2 of 5 keys. Bronze takes all 5. A new best!")
+  expect screen.bottom_line()
+    .starts_with("Time's up, with 2 of 5 keys. Bronze takes all 5. A new best!")
   expect screen.game.unsaved.get(:day)?.deliveries.map(delivery => (delivery.room, delivery.tick))
     == [(:balcony, 197), (:vault, 240)]
 }
@@ -414,7 +375,7 @@ test "a giant in the vault can get out, so he's given the next hint" {
   giant = screen.game.attempt.porter
   expect giant.is_standing and giant.body.y == hotel.vault_floor and giant.body.height == 3600
   expect screen.game.attempt.has_delivered(:vault)
-  expect screen.line() == "Room 1: {hints.hint(:day, :mouse_hole)}"
+  expect screen.bottom_line() == "Room 1: {hints.hint(:day, :mouse_hole)}"
 }
 
 test "once room 1 has its key and that news has gone, the line has room 2's hint" {
@@ -422,7 +383,7 @@ test "once room 1 has its key and that news has gone, the line has room 2's hint
   var screen = Screen()
   screen.follow(script, until: 225)
   expect screen.game.attempt.delivery_time(:mouse_hole) == 161
-  expect screen.line() == "Room 2: {hints.hint(:day, :top_shelf)}"
+  expect screen.bottom_line() == "Room 2: {hints.hint(:day, :top_shelf)}"
 }
 
 // Each arrow that's drawn over the hotel, with its column and whether it's above his feet.
@@ -478,23 +439,16 @@ test "over a whole round, an arrow is at a ladder exactly when its key would tak
 
 test "the map lists the chosen shift's hints in full, in its own order" {
   shift = each(Shift.all)
-  var screen = Screen(shift: shift)
+  var screen = Screen(routes.new_game(shift: shift))
   if each(true, false) { screen.play(" m", 0) }
   listed = hints.order(shift).map(room => " {room.number()}  {hints.hint(shift, room)}")
   expect screen.text.lines()[17..22].join("\n") == listed.join("\n")
 }
 
-// The rows between the status bar and the map, with single spaces between their words.
-fn Screen.shift_rows(self, count: Int) -> List<Text> {
-  @text.lines()[1..1 + count].map(line => line.words().list().join(" "))
-}
-
 test "before a run, it lists the shifts, and the chosen one's rule, best run and medal times" {
-  var bests = Records()
-  bests.put(routes.one_key_run())
-  bests.put(routes.gold_run(:night))
-  bests.put(routes.played(:fussy_guests, routes.delayed(routes.for_gold(:fussy_guests), 240)))
-  var screen = Screen { game: App(bests, :night), session: ui.Session.new((80, 24)) }
+  bronze = routes.played(:fussy_guests, routes.delayed(routes.for_gold(:fussy_guests), 240))
+  bests = [routes.one_key_run(), routes.gold_run(:night), bronze]
+  var screen = Screen(routes.game_with(bests, :night))
   (key, expected) = each<(Str, List<Text>)>(
     (
       "1",
@@ -529,7 +483,6 @@ test "before a run, it lists the shifts, and the chosen one's rule, best run and
       ],
     ),
   )
-  screen.render()
   screen.play(key, 0)
   expect screen.shift_rows(3) == expected and screen.text.contains("1-4 shift")
 }
@@ -538,7 +491,7 @@ test "after a run, the list has the better of it and the old best, and the ghost
   (old_delay, delay, lead) =
     each((104, 103, "0.03 s ahead of the ghost"), (103, 104, "0.03 s behind the ghost"))
   route = routes.for_gold(:day)
-  var screen = Screen(best: routes.played(:day, routes.delayed(route, old_delay)))
+  var screen = Screen(routes.new_game(routes.played(:day, routes.delayed(route, old_delay))))
   screen.follow(routes.delayed(route, delay))
   rows = screen.shift_rows(3)
   expect rows[0] == "[1 Day: gold] 2 Night: - 3 Countdown: - 4 Fussy guests: -"
@@ -547,7 +500,7 @@ test "after a run, the list has the better of it and the old best, and the ghost
 
 test "in a run or a pause, it names the shift, and compares him with that shift's ghost alone" {
   shift = each(Shift.all)
-  var screen = Screen(best: routes.gold_run(:countdown), shift: shift)
+  var screen = Screen(routes.new_game(routes.gold_run(:countdown), shift))
   screen.follow(routes.for_gold(shift), until: 206)
   if each(true, false) { screen.play("m", 0) }
   expect screen.shift_rows(1)[0].starts_with("{shift.title} Gold")
@@ -558,14 +511,11 @@ test "in a run or a pause, it names the shift, and compares him with that shift'
 
 test "with the longest words, it all fits in 80 by 24, and the map has every room and the porter" {
   (delays, standing) = each(([400, 320, 240, 240], ": bronze"), ([880, 480, 400, 320], ": 4 keys"))
-  var bests = Records()
-  for shift in Shift.all {
-    late_by = delays[Int(shift)]
-    bests.put(routes.played(shift, routes.delayed(routes.for_gold(shift), late_by)))
-  }
+  bests = Shift.all.map(shift => {
+    routes.played(shift, routes.delayed(routes.for_gold(shift), delays[Int(shift)]))
+  })
 
-  var screen = Screen { game: App(bests, each(Shift.all)), session: ui.Session.new((80, 24)) }
-  screen.render()
+  screen = Screen(routes.game_with(bests, each(Shift.all)))
   expect screen.shift_rows(1)[0].count(standing) == 4
   expect not screen.text.contains("…") and screen.text.lines()[23].contains("Q quit")
   map = screen.text.lines()[4..17].join("\n")
@@ -580,18 +530,15 @@ test "the line of keys names B once the clock has started, and fits in 80 column
     (:paused, "M map  B back"),
     (:over, "1-4 shift  B back"),
   )
-  var screen = Screen { game: Screen.in_phase(phase).game, session: ui.Session.new((80, 24)) }
-  screen.render()
+  screen = Screen(Screen.in_phase(phase).game)
   expect screen.text.lines()[23].trim()
     == "←→ run  Space jump  ↑ climb  ↓ stop/down  {keys}  R restart  Q quit"
 }
 
-fn Screen.clock(self) -> Str {
-  @text.lines()[0].words().first() else panic("there's a clock")
-}
-
 fn Screen.is_paused_at(self, tick: Int) -> Bool {
-  @game.phase == :paused and @game.attempt.now == tick and @line() == "Paused. Move to go on."
+  @game.phase == :paused
+    and @game.attempt.now == tick
+    and @bottom_line() == "Paused. Move to go on."
 }
 
 test "B takes back a missed leap, and the run goes on to gold" {
@@ -607,9 +554,9 @@ test "B takes back a missed leap, and the run goes on to gold" {
   // The news of room 5's key has gone.
   screen.play("p", 0)
   screen.follow([], until: 141)
-  expect screen.line() == "Room 1: {hints.hint(:day, :mouse_hole)}"
+  expect screen.bottom_line() == "Room 1: {hints.hint(:day, :mouse_hole)}"
   screen.follow(routes.for_gold(:day))
-  expect screen.line() == "Every key in 31.57 s: gold. A new best! R races its ghost."
+  expect screen.bottom_line() == "Every key in 31.57 s: gold. A new best! R races its ghost."
   expect screen.game.unsaved.get(:day) == routes.gold_run(:day)
 }
 
@@ -628,7 +575,7 @@ test "B drops a move that was made at the tick that it goes back to, and keeps o
 }
 
 test "B does nothing before the clock starts, and what R does in the first three seconds" {
-  var screen = Screen(shift: :night)
+  var screen = Screen(routes.new_game(shift: :night))
   before = screen.text
   screen.play("b", 0)
   expect screen.text == before and screen.game.phase == :ready
@@ -647,9 +594,10 @@ test "B does nothing before the clock starts, and what R does in the first three
 }
 
 test "each B goes back three seconds more, and three take him out of the vault" {
-  var screen = Screen(shift: :fussy_guests)
+  var screen = Screen(routes.new_game(shift: :fussy_guests))
   screen.follow(routes.too_tall_for_room_5, until: 460)
-  expect screen.line() == "You're too small to get out of the vault. B goes back. R starts again."
+  expect screen.bottom_line()
+    == "You're too small to get out of the vault. B goes back. R starts again."
   for tick in [370, 280, 190] {
     screen.play("b", 0)
     expect screen.is_paused_at(tick)
@@ -661,11 +609,11 @@ test "each B goes back three seconds more, and three take him out of the vault" 
   expect attempt.ground.conditions[boards] is :broken(_)
   screen.play("p", 0)
   screen.follow([], until: 190)
-  expect screen.line() == "Room 2: {hints.hint(:fussy_guests, :top_shelf)}"
+  expect screen.bottom_line() == "Room 2: {hints.hint(:fussy_guests, :top_shelf)}"
 }
 
 test "B takes the ghost back too" {
-  var screen = Screen(best: routes.one_key_run())
+  var screen = Screen(routes.new_game(routes.one_key_run()))
   screen.follow([(0, :jump)], until: 200)
   expect screen.game.rival?.run.delivery_time(:mouse_hole) == 161
 
@@ -679,9 +627,9 @@ test "B takes the ghost back too" {
 }
 
 test "B after the minute leaves an ordinary pause, with three seconds to go" {
-  var screen = Screen(best: routes.gold_run(:day))
+  var screen = Screen(routes.new_game(routes.gold_run(:day)))
   screen.follow(routes.for_one_key)
-  expect screen.line().starts_with("Time's up")
+  expect screen.bottom_line().starts_with("Time's up")
   for key in ["b", "2"] {
     screen.play(key, 0)
     expect screen.is_paused_at(1710) and screen.clock() == "3.00"
@@ -692,20 +640,20 @@ test "B after the minute leaves an ordinary pause, with three seconds to go" {
 
 test "B after the last key takes it back, and it can be delivered again" {
   verdict = "Every key in 35.03 s: silver. Gold takes 35 s. R tries again."
-  var screen = Screen(best: routes.gold_run(:day))
+  var screen = Screen(routes.new_game(routes.gold_run(:day)))
   screen.follow(routes.delayed(routes.for_gold(:day), 104))
-  expect screen.line() == verdict
+  expect screen.bottom_line() == verdict
 
   screen.play("b", 0)
   expect screen.is_paused_at(961)
   expect Room.all.filter(room => not screen.game.attempt.has_delivered(room)) == [:perch]
   screen.play("p", 0)
   screen.follow([(1014, :down), (1037, :right)])
-  expect screen.line() == verdict
+  expect screen.bottom_line() == verdict
 }
 
 test "the clock waits after B, and a move ends that pause" {
-  var screen = Screen((20, 6))
+  var screen = Screen(size: (20, 6))
   screen.play("d", 100)
   screen.play("b", 20)
   expect screen.game.attempt.now == 10
@@ -721,12 +669,7 @@ test "if B goes back into a knockout, the line says so again, with the key of th
   screen.play("b", 0)
   screen.play("p", 0)
   screen.follow([], until: 310)
-  expect screen.line() == "Knocked out! Room 5 has its key at 9.63 s."
-}
-
-// The rows between the shift's name and the map's hints or the bottom line, in a run or a pause.
-fn Screen.hotel(self) -> Text {
-  @text.lines()[2..if @game.phase is :running { 22 } else { 17 }].join("\n")
+  expect screen.bottom_line() == "Knocked out! Room 5 has its key at 9.63 s."
 }
 
 test "pointers at the same edge of the screen all show" {
@@ -734,13 +677,13 @@ test "pointers at the same edge of the screen all show" {
     (:fussy_guests, routes.for_gold(:fussy_guests), 850, ["3>", "1>", "<5"]),
     (:night, [(0, :right)], 60, ["1>", "<2", "3>", "<4", "<5"]),
   )
-  var screen = Screen(shift: shift)
+  var screen = Screen(routes.new_game(shift: shift))
   screen.follow(script, until: tick)
   expect pointers.filter(pointer => screen.hotel().count(pointer) == 1) == pointers
 }
 
 test "the map has you, the ghost and every room, when he's with the ghost at room 1's door" {
-  var screen = Screen(best: routes.one_key_run())
+  var screen = Screen(routes.new_game(routes.one_key_run()))
   screen.follow(routes.for_one_key, until: 156)
   screen.play("m", 93)
   names = ["you", "G", "1", "2", "3", "4", "5"]
@@ -899,12 +842,6 @@ test "wherever he goes, at 80 by 24 or more, every label shows whole, close to i
   check_map(game, size)
 }
 
-fn top_line(game: App, columns: Int) -> Text {
-  var screen = Screen { game, session: ui.Session.new((columns, 24)) }
-  screen.render()
-  screen.text.lines()[0]
-}
-
 test "a narrow window keeps the clock and the rooms, and loses the title first" {
   (columns, line) = each<(Int, Str)>(
     (80, " 60.00    1  2  3  4  5   1.80 m  72.0 kg                 THE SHRINKING CORRIDOR"),
@@ -912,7 +849,7 @@ test "a narrow window keeps the clock and the rooms, and loses the title first" 
     (50, " 60.00    1  2  3  4  5   1.80 m  72.0 kg"),
     (40, " 60.00    1  2  3  4  5   1.80 m"),
   )
-  expect top_line(routes.new_game(), columns) == line
+  expect Screen(size: (columns, 24)).top_line() == line
 }
 
 test "at any width, the top line has as many whole parts as fit, in order of importance" (
@@ -937,7 +874,8 @@ test "at any width, the top line has as many whole parts as fit, in order of imp
   // The clock and the rooms take 24 columns.
   for columns in reverse 24..=80 {
     while parts.join("  ").char_count() > columns { _ = parts.pop() }
-    expect top_line(game, columns).words().list() == parts.join(" ").words().list()
+    screen = Screen(game, size: (columns, 24))
+    expect screen.top_line().words().list() == parts.join(" ").words().list()
   }
 }
 
@@ -951,7 +889,7 @@ test "the longest verdicts fit beside another game's better run, and he races hi
   ours = screen.game.attempt
   screen.game.note_saved(:day, routes.gold_run(:day))
   screen.render()
-  expect screen.line() == "{verdict} Another game saved a better run"
+  expect screen.bottom_line() == "{verdict} Another game saved a better run"
 
   screen.play("r", 0)
   expect screen.game.best(:day) == ours and screen.game.rival?.script == ours.moves
