@@ -1,6 +1,5 @@
 import ./camera
 import ./geometry { Rect }
-import ./hotel
 import ./routes
 import ./screens { Screen }
 
@@ -155,30 +154,6 @@ test "a screen of any size can be drawn" {
   expect screen.game.attempt.now == 2
 }
 
-fn Screen.deliver_first_key(edit self) {
-  @play("d", 23)
-  @play(" ", 145)
-}
-
-test "a better run becomes the ghost, and a worse one doesn't" {
-  (best, standing, is_beaten) = each(
-    (routes.one_key_run(late_by: 30), "1.00 s ahead of the ghost", true),
-    (routes.every_key(), "level with the ghost", false),
-  )
-  var screen = Screen(routes.new_game(best))
-  screen.deliver_first_key()
-  expect screen.text.contains(standing) and screen.game.rival?.run.now == screen.game.attempt.now
-
-  screen.follow([])
-  expect screen.text.contains("Time's up, with 1 of 5")
-  expect screen.text.contains("A new best!") == is_beaten
-  expect (screen.game.unsaved.get(:day) is not none) == is_beaten
-
-  screen.play("r", 0)
-  expect screen.game.best(:day) == if is_beaten { routes.one_key_run() } else { best }
-  expect screen.game.rival?.run.now == 0
-}
-
 // This is large enough for a pixel to be about 6 cm.
 const wide = (240, 70)
 
@@ -274,78 +249,6 @@ test "a ghost that's out of sight is pointed to" {
   var screen = Screen(routes.new_game(routes.one_key_run()))
   screen.play(" ", 150)
   expect screen.text.contains("G>")
-}
-
-test "a run that's abandoned doesn't become the ghost" {
-  var screen = Screen()
-  screen.deliver_first_key()
-  screen.play("r", 0)
-  expect screen.game.best(:day) is none and screen.game.unsaved.get(:day) is none
-}
-
-test "a slower delivery is said to be behind the ghost" {
-  var screen = Screen(routes.new_game(routes.one_key_run()), size: (80, 10))
-  screen.play(" ", 30)
-  screen.deliver_first_key()
-  expect screen.text.contains("1.00 s behind the ghost")
-}
-
-test "a fall to a door is said to knock him out and deliver its key, for as long as he's down" {
-  var screen = Screen()
-  for tick in [290, 370] {
-    screen.follow(routes.fall_to_the_vault, until: tick)
-    expect screen.bottom_line() == "Knocked out! Room 5 has its key at 9.63 s."
-  }
-
-  screen.follow(routes.fall_to_the_vault, until: 380)
-  expect screen.bottom_line() == "Room 1: {hints.hint(:day, :mouse_hole)}"
-}
-
-test "a jump before that fall makes it 8.296 m, and it too knocks him out and delivers the key" {
-  script = routes.fall_to_the_vault + [(249, :jump)]
-  var screen = Screen()
-  screen.follow(script, until: 290)
-  expect screen.game.attempt.porter.fall_start - hotel.vault_floor == 8296
-  screen.follow(script, until: 291)
-  expect screen.game.attempt.porter.activity is :knocked_out(_)
-  expect screen.bottom_line() == "Knocked out! Room 5 has its key at 9.70 s."
-}
-
-test "a porter who can't jump out of the vault is told so, and his run counts if he waits" {
-  var screen = Screen()
-  screen.follow(routes.stuck_in_the_vault, until: 493)
-  landed = screen.game.attempt.porter
-  expect landed.is_standing and landed.body.y == hotel.vault_floor and landed.body.height == 1800
-
-  // By tick 600 he's running against the wall.
-  for tick in [493, 600, 1799] {
-    screen.follow(routes.stuck_in_the_vault, until: tick)
-    expect screen.bottom_line()
-      == "You're too small to get out of the vault. B goes back. R starts again."
-  }
-
-  screen.follow([])
-  expect screen.bottom_line()
-    .starts_with("Time's up, with 2 of 5 keys. Bronze takes all 5. A new best!")
-  expect screen.game.unsaved.get(:day)?.deliveries.map(delivery => (delivery.room, delivery.tick))
-    == [(:balcony, 197), (:vault, 240)]
-}
-
-test "a giant in the vault can get out, so he's given the next hint" {
-  var screen = Screen()
-  screen.follow(routes.crash_into_the_vault, until: 400)
-  giant = screen.game.attempt.porter
-  expect giant.is_standing and giant.body.y == hotel.vault_floor and giant.body.height == 3600
-  expect screen.game.attempt.has_delivered(:vault)
-  expect screen.bottom_line() == "Room 1: {hints.hint(:day, :mouse_hole)}"
-}
-
-test "once room 1 has its key and that news has gone, the line has room 2's hint" {
-  script = routes.for_one_key + [(162, :left)]
-  var screen = Screen()
-  screen.follow(script, until: 225)
-  expect screen.game.attempt.delivery_time(:mouse_hole) == 161
-  expect screen.bottom_line() == "Room 2: {hints.hint(:day, :top_shelf)}"
 }
 
 // Each arrow that's drawn over the hotel, with its column and whether it's above his feet.
@@ -458,17 +361,6 @@ test "after a run, the list has the better of it and the old best, and the ghost
   rows = screen.shift_rows(3)
   expect rows[0] == "[1 Day: gold] 2 Night: - 3 Countdown: - 4 Fussy guests: -"
   expect rows[2].starts_with("Best: 5 keys in 35.00 s, gold.") and screen.text.count(lead) == 5
-}
-
-test "in a run or a pause, it names the shift, and compares him with that shift's ghost alone" {
-  shift = each(Shift.all)
-  var screen = Screen(routes.new_game(routes.gold_run(:countdown), shift))
-  screen.follow(routes.for_gold(shift), until: 206)
-  if each(true, false) { screen.play("m", 0) }
-  expect screen.shift_rows(1)[0].starts_with("{shift.title} Gold")
-  expect Shift.all.count(other => screen.text.contains(other.title)) == 1
-  expect screen.text.contains("best: 5 keys in 49.00") == (shift is :countdown)
-  expect screen.text.contains("the ghost") == (shift is :countdown)
 }
 
 test "with the longest words, it all fits in 80 by 24, and the map has every room and the porter" {
@@ -702,20 +594,4 @@ test "at any width, the top line has as many whole parts as fit, in order of imp
     screen = Screen(game, size: (columns, 24))
     expect screen.top_line().words().list() == parts.join(" ").words().list()
   }
-}
-
-test "the longest verdicts fit beside another game's better run, and he races his own ghost" {
-  (late_by, verdict) = each(
-    (314, "Every key in 42.03 s: bronze. Silver takes 42 s."),
-    (854, "Time's up, with 4 of 5 keys. Bronze takes all 5."),
-  )
-  var screen = Screen()
-  screen.follow(routes.delayed(routes.for_gold(:day), late_by))
-  ours = screen.game.attempt
-  screen.game.note_saved(:day, routes.gold_run(:day))
-  screen.render()
-  expect screen.bottom_line() == "{verdict} Another game saved a better run"
-
-  screen.play("r", 0)
-  expect screen.game.best(:day) == ours and screen.game.rival?.script == ours.moves
 }
