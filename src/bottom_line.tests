@@ -1,8 +1,10 @@
 // The bottom line as it's drawn in a run. words.tests has more on which message it should be.
 import ./hints
 import ./hotel
-import ./routes
+import ./rooms { Room }
+import ./routes { Script }
 import ./screens { Screen }
+import ./shifts { Shift }
 
 test "once room 1 has its key and that news has gone, the line has room 2's hint" {
   script = routes.for_one_key + [(162, :left)]
@@ -10,6 +12,53 @@ test "once room 1 has its key and that news has gone, the line has room 2's hint
   screen.follow(script, until: 225)
   expect screen.game.attempt.delivery_time(:mouse_hole) == 161
   expect screen.bottom_line() == "Room 2: {hints.hint(:day, :top_shelf)}"
+}
+
+test "a broken shelf, broken boards or a narrow hatch takes the hint's place for two seconds" {
+  (shift, script, first, last, news) = each<(Shift, Script, Int, Int, Str)>(
+    (
+      :day,
+      [(0, :jump), (9, :left), (16, :down)],
+      18,
+      77,
+      "Crack! A shelf holds only 20 kg. It'll be mended in a moment.",
+    ),
+    (:fussy_guests, [(0, :left), (22, :down)], 34, 93, "Crash! The floor gives way."),
+    (
+      :fussy_guests,
+      [(0, :down), (20, :right), (27, :jump), (70, :up)],
+      85,
+      144,
+      "You're too large for this hatch.",
+    ),
+  )
+  room: Room = if shift is :day { :mouse_hole } else { :balcony }
+  hint = "Room {room.number()}: {hints.hint(shift, room)}"
+  var screen = Screen(routes.new_game(shift: shift))
+  for tick in first - 1..=last + 1 {
+    screen.follow(script, until: tick)
+    expect screen.bottom_line() == if first <= tick <= last { news } else { hint }
+  }
+}
+
+test "when he's as small as he gets, he's told to turn back" {
+  script: Script = [
+    (0, :right),
+    (214, :up),
+    (250, :left),
+    (355, :right),
+    (605, :up),
+    (642, :left),
+    (748, :right),
+  ]
+  var screen = Screen(routes.new_game(shift: :night))
+  screen.follow(script, until: 864)
+  expect screen.bottom_line() == "Room 3: {hints.hint(:night, :perch)}"
+  for tick in [865, 900] {
+    screen.follow(script, until: tick)
+    expect screen.bottom_line() == "Any smaller and you'd vanish. Turn back."
+    expect screen.top_line().contains(" 2 cm  192 mg ")
+  }
 }
 
 test "a fall to a door is said to knock him out and deliver its key, for as long as he's down" {

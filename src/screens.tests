@@ -1,11 +1,18 @@
 // The game on a screen with no terminal, for other tests to play and read.
 import extra/term_ui as ui
+import extra/tui { Frame }
 import ./app { App }
+import ./picture { Rgb, terminal_color }
 import ./routes { Script }
 import ./run
 import ./view
 
-pub type Screen { pub game: App, pub readonly text: Text = "", session: ui.Session }
+pub type Screen {
+  pub game: App,
+  pub readonly text: Text = "",
+  frame: Frame = Frame((0, 0)),
+  session: ui.Session,
+}
 
 // The game may have just opened, or be partway through a run.
 pub fn Screen.new(take game: App = routes.new_game(), size: (Int, Int) = (80, 24)) -> Screen {
@@ -15,8 +22,9 @@ pub fn Screen.new(take game: App = routes.new_game(), size: (Int, Int) = (80, 24
 }
 
 pub fn Screen.render(edit self) {
-  frame = @session.render((edit provider) => with ui.View = edit provider { view.show(edit @game) })
-  @text = frame.text()
+  @frame =
+    @session.render((edit provider) => with ui.View = edit provider { view.show(edit @game) })
+  @text = @frame.text()
 }
 
 // Draws the next frame after this long.
@@ -40,6 +48,12 @@ pub fn Screen.follow(edit self, script: Script, until: Int = run.time_limit) {
 }
 
 pub fn Screen.has_quit(self) -> Bool { @session.has_quit() }
+
+// The words of a row that are on this color.
+pub fn Screen.words_on(self, color: Rgb, row: Int) -> List<Text> {
+  pieces = @frame.runs()[row].filter(piece => piece.style.background == terminal_color(color))
+  pieces.flat_map(piece => piece.text.words().map(word => "{word}"))
+}
 
 // The rest read the parts of the screen, from the top down.
 
