@@ -6,6 +6,9 @@ import ./routes
 
 with Fs, Disk, FileInfo, FileControl = FakeDisk.new()
 
+// `routes.one_key_run`, as it was saved before there were shifts.
+pub const old_one_key_file = `{"moves":[{"tick":0,"command":"right"},{"tick":23,"command":"jump"}]}`
+
 test "a saved run is read back, and only a better one replaces it" {
   (quick, slow) = (routes.one_key_run(), routes.one_key_run(late_by: 5))
   expect load("ghost.json").get(:day) is none
@@ -49,7 +52,7 @@ test "games that save at once keep the better run of every shift" {
 }
 
 test "a file from before there were shifts holds Day's best, and keeps it when Night's is saved" {
-  io.save("ghost.json", `{"moves":[{"tick":0,"command":"right"},{"tick":23,"command":"jump"}]}`)
+  io.save("ghost.json", old_one_key_file)
   var expected = Records()
   expected.put(routes.one_key_run())
   expect load("ghost.json") == expected

@@ -20,6 +20,74 @@ with Env = FakeEnv { vars: Map(), arguments: ["--ghost", "ghost.json"] },
   Stdout, Console = FakeStdout.new(),
   Terminal = FakeTerminal.new()
 
+// Helpers. Each `plan_` sets up what will happen once main is called.
+
+const opening_words = "The corridor shrinks you. The cellar and the duct don't. Move to start."
+const warning = "Records can't be saved to the ghost file. Move to start."
+const days_gold = routes.gold_run(:day)
+
+table key_for(command: porter.Command) -> Str {
+  :left  => "a"
+  :right => "d"
+  :up    => "w"
+  :down  => "s"
+  :jump  => " "
+}
+
+// A run's first key is pressed a second after the game opens, and each is in the middle of its
+// tick.
+fn time_of(tick: Int) -> Duration { (30 + tick) * app.tick_time + app.tick_time / 2 }
+
+fn plan_resize(time: Duration, columns: Int, rows: Int) {
+  Terminal.after(time, columns, rows)
+  Signals.after(time, :winch)
+}
+
+// A tiny screen keeps a whole run quick.
+fn plan_tiny_screen() {
+  run_as_written()
+  plan_resize(100ms, 8, 4)
+}
+
+fn plan_route(script: routes.Script, late_by: Int = 0) {
+  plan_tiny_screen()
+  for (tick, command) in script { Stdin.after(time_of(late_by + tick), key_for(command)) }
+}
+
+// Returns when the last tick will have been played.
+fn plan_gold(shift: Shift, late_by: Int = 0) -> Duration {
+  plan_route(routes.for_gold(shift), late_by)
+  time_of(late_by + routes.gold_run(shift).now)
+}
+
+// He jumps the trolley once it has stopped him, delivers the first key, and quits after the minute.
+fn plan_one_key(quit_at: Duration = 63s) {
+  plan_tiny_screen()
+  Stdin.after(1s, "d")
+  Stdin.after(3s, " ")
+  Stdin.after(quit_at, "q")
+}
+
+fn main_with_room_on_disk_after(time: Duration) -> u8 {
+  (code, _) = tasks.all(main, () => {
+    _ = tasks.sleep(time)
+    Fs.free_bytes = 1_000_000
+  })
+
+  code
+}
+
+// Waits, and returns what an 80 by 24 terminal shows by then.
+fn screen_after(time: Duration) -> Text {
+  _ = tasks.sleep(time)
+  var pane = tui.Pane.new(80, 24, 0)
+  _ = pane.push(Stdout.out)
+  pane.frame(0).text()
+}
+
+// The message, which is just above the list of keys.
+fn bottom_line(screen: Str) -> Text { screen.lines()[22].trim() }
+
 test "q quits, and the terminal is put back" {
   // If the q were lost, the program would rightly keep running.
   run_as_written()
@@ -47,18 +115,8 @@ test "it says so if there's no terminal" {
   expect main() == 1 and Log.lines.any(line => line.contains("can't use the terminal"))
 }
 
-// Delivers the first key, and quits when the minute is up. A tiny screen keeps that quick.
-fn plan_a_run(quit_at: Duration = 63s) {
-  run_as_written()
-  Terminal.after(100ms, 8, 4)
-  Signals.after(100ms, :winch)
-  Stdin.after(1s, "d")
-  Stdin.after(3s, " ")
-  Stdin.after(quit_at, "q")
-}
-
 test "a first run is saved" {
-  plan_a_run()
+  plan_one_key()
   expect main() == 0 and ghost_file.load("ghost.json").get(:day)?.deliveries.size == 1
 }
 
@@ -71,7 +129,7 @@ test "a saved run is the ghost of the next game" {
 }
 
 test "a record is saved while the game is still open, and again if that fails" {
-  plan_a_run(quit_at: 66s)
+  plan_one_key(quit_at: 66s)
   Fs.free_bytes = 0
   (code, _) = tasks.all(main, () => {
     _ = tasks.sleep(63s)
@@ -85,7 +143,7 @@ test "a record is saved while the game is still open, and again if that fails" {
 }
 
 test "a record is saved on the way out, if it couldn't be before" {
-  plan_a_run(quit_at: 63_400ms)
+  plan_one_key(quit_at: 63_400ms)
   Fs.free_bytes = 0
   (code, _) = tasks.all(main, () => {
     _ = tasks.sleep(63_390ms)
@@ -101,7 +159,7 @@ test "with no --ghost, the run is kept in the state folder" {
     ("XDG_STATE_HOME", "/mine/shrinking-corridor/ghost.json"),
     ("HOME", "/mine/.local/state/shrinking-corridor/ghost.json"),
   )
-  plan_a_run()
+  plan_one_key()
   Env.arguments = []
   Env.vars[name] = "/mine"
   expect main() == 0 and Fs.files.has(path)
@@ -115,13 +173,13 @@ test "a ghost that can't be read isn't taken for a missing one" {
 }
 
 test "a saved run outlasts a worse one" {
-  plan_a_run()
+  plan_one_key()
   _ = ghost_file.save_if_best("ghost.json", routes.every_key())
   expect main() == 0 and ghost_file.load("ghost.json").get(:day) == routes.every_key()
 }
 
 test "it says so if a best run can't be saved" {
-  plan_a_run()
+  plan_one_key()
   Fs.free_bytes = 0
   expect main() == 1 and Log.lines.any(line => line.contains("wasn't saved"))
 }
@@ -200,39 +258,14 @@ test "any other shift is refused, without taking the screen" {
   expect Stdout.out.is_empty() and Terminal.mode is :normal
 }
 
-table key_for(command: porter.Command) -> Str {
-  :left  => "a"
-  :right => "d"
-  :up    => "w"
-  :down  => "s"
-  :jump  => " "
-}
-
-// Presses each key in the middle of its tick, and returns when the last tick will have been played.
-fn plan_gold(shift: Shift, first_tick: Int) -> Duration {
-  run_as_written()
-  Terminal.after(100ms, 8, 4)
-  Signals.after(100ms, :winch)
-  start = first_tick * app.tick_time + app.tick_time / 2
-  for (tick, command) in routes.for_gold(shift) {
-    Stdin.after(start + tick * app.tick_time, key_for(command))
-  }
-
-  start + routes.gold_run(shift).now * app.tick_time
-}
-
 test "a record outlasts choosing another shift at once, even while its save is failing" {
-  io.save("ghost.json", `{"moves":[{"tick":0,"command":"right"},{"tick":23,"command":"jump"}]}`)
+  io.save("ghost.json", ghost_file.old_one_key_file)
   if each(true, false) { Fs.free_bytes = 0 }
   Stdin.after(500ms, "2")
-  end = plan_gold(:night, first_tick: 30)
+  end = plan_gold(:night)
   Stdin.after(end, "3")
   Stdin.after(end + 2s, "q")
-  (code, _) = tasks.all(main, () => {
-    _ = tasks.sleep(end + 1990ms)
-    Fs.free_bytes = 1_000_000
-  })
-
+  code = main_with_room_on_disk_after(end + 1990ms)
   bests = ghost_file.load("ghost.json")
   night = bests.get(:night) else panic("Night's record was lost")
   expect code == 0 and night.now == 1341 and medals.earned_by(night) == :gold
@@ -242,28 +275,18 @@ test "a record outlasts choosing another shift at once, even while its save is f
 test "the records of two shifts are both saved on the way out, if they couldn't be before" {
   Fs.free_bytes = 0
   Env.arguments += ["--shift", "3"]
-  Stdin.after(plan_gold(:countdown, first_tick: 30), "1")
-  end = plan_gold(:day, first_tick: 1530)
+  Stdin.after(plan_gold(:countdown), "1")
+  end = plan_gold(:day, late_by: 1500)
   Stdin.after(end + 100ms, "q")
-  (code, _) = tasks.all(main, () => {
-    _ = tasks.sleep(end + 90ms)
-    Fs.free_bytes = 1_000_000
-  })
-
+  code = main_with_room_on_disk_after(end + 90ms)
   bests = ghost_file.load("ghost.json")
   expect code == 0 and bests.get(:day) == routes.gold_run(:day)
   expect bests.get(:countdown) == routes.gold_run(:countdown)
 }
 
 test "a game that opened before two others won gold doesn't spoil either with one key" {
-  run_as_written()
-  Terminal.after(100ms, 8, 4)
-  Signals.after(100ms, :winch)
   Env.arguments += ["--shift", "3"]
-  for (tick, command) in routes.giants_start {
-    Stdin.after(1010ms + tick * app.tick_time, key_for(command))
-  }
-
+  plan_route(routes.giants_start)
   Stdin.after(63s, "q")
   golds = each([Shift.countdown, :fussy_guests], [:fussy_guests, :countdown])
     .map(shift => routes.gold_run(shift))
@@ -281,22 +304,14 @@ test "a game that opened before two others won gold doesn't spoil either with on
 }
 
 test "a run in which he went back is saved without the dropped moves, for the next game's ghost" {
-  run_as_written()
-  Terminal.after(100ms, 8, 4)
-  Signals.after(100ms, :winch)
-
   // He misses the leap at tick 168, and turns in vain. B at 230 goes back to 140, and P comes a
   // second later, so the rest is 120 ticks late in real time.
-  start = 1s + app.tick_time / 2
+  plan_route(
+    routes.for_gold(:day)
+      .map(((tick, command)) => (if tick < 140 { tick } else { tick + 120 }, command))
+  )
   for (tick, key) in [(220, "d"), (230, "b"), (260, "p"), (1100, "q")] {
-    Stdin.after(start + tick * app.tick_time, key)
-  }
-
-  for (tick, command) in routes.for_gold(:day) {
-    Stdin.after(
-      start + (if tick < 140 { tick } else { tick + 120 }) * app.tick_time,
-      key_for(command),
-    )
+    Stdin.after(time_of(tick), key)
   }
 
   expect main() == 0
@@ -308,37 +323,18 @@ test "a run in which he went back is saved without the dropped moves, for the ne
 
 test "a record outlasts going back at once, even while its save is failing" {
   if each(true, false) { Fs.free_bytes = 0 }
-  end = plan_gold(:day, first_tick: 30)
+  end = plan_gold(:day)
   Stdin.after(end, "b")
   Stdin.after(end + 2s, "q")
-  (code, _) = tasks.all(main, () => {
-    _ = tasks.sleep(end + 1990ms)
-    Fs.free_bytes = 1_000_000
-  })
-
+  code = main_with_room_on_disk_after(end + 1990ms)
   expect code == 0 and ghost_file.load("ghost.json").get(:day) == routes.gold_run(:day)
 }
 
-// Waits, and returns what an 80 by 24 terminal shows by then.
-fn screen_after(time: Duration) -> Text {
-  _ = tasks.sleep(time)
-  var pane = tui.Pane.new(80, 24, 0)
-  _ = pane.push(Stdout.out)
-  pane.frame(0).text()
-}
-
-// The message, which is just above the list of keys.
-fn bottom_line(screen: Str) -> Text { screen.lines()[22].trim() }
-
-const opening_words = "The corridor shrinks you. The cellar and the duct don't. Move to start."
-const warning = "Records can't be saved to the ghost file. Move to start."
-
 test "in a folder that he can't write in, he's warned before each run, and can race its ghost" {
   run_as_written()
-  one_key = `{"moves":[{"tick":0,"command":"right"},{"tick":23,"command":"jump"}]}`
   has_ghost = each(true, false)
   io.make_folders("locked")
-  if has_ghost { io.save("locked/mine.json", one_key) }
+  if has_ghost { io.save("locked/mine.json", ghost_file.old_one_key_file) }
   file_details.chmod("locked", 0o555)
   before = Fs.files
   Env.arguments = ["--ghost", "locked/mine.json"]
@@ -361,18 +357,12 @@ test "in a folder that he can't write in, he's warned before each run, and can r
   expect code == 0 and Fs.files == before
 }
 
-// Goes back from the tiny screen that `plan_gold` plays on.
-fn plan_full_screen(time: Duration) {
-  Terminal.after(time, 80, 24)
-  Signals.after(time, :winch)
-}
-
 test "with a link into a missing folder, he's warned until a save succeeds, after any failure" {
   file_details.make_symlink("gone/best.json", "mine.json")
   Env.arguments = ["--ghost", "mine.json"]
   is_mended = each(true, false)
-  end = plan_gold(:day, first_tick: 30)
-  plan_full_screen(end)
+  end = plan_gold(:day)
+  plan_resize(end, 80, 24)
   Stdin.after(end + 1s, "r")
   Stdin.after(end + 2s, "q")
 
@@ -404,8 +394,6 @@ fn listing(folders: [Text]) -> List<Text> {
 
   lines
 }
-
-const days_gold = routes.gold_run(:day)
 
 test "it warns exactly when a save would fail, and opening and quitting makes or changes no file" {
   run_as_written()
@@ -439,16 +427,9 @@ test "it warns exactly when a save would fail, and opening and quitting makes or
 }
 
 test "a silver isn't called a new best once its save finds another game's gold in the file" {
-  run_as_written()
-  Terminal.after(100ms, 8, 4)
-  Signals.after(100ms, :winch)
-  start = 1s + app.tick_time / 2
-  for (tick, command) in routes.delayed(routes.for_gold(:day), 104) {
-    Stdin.after(start + tick * app.tick_time, key_for(command))
-  }
-
-  end = start + 1051 * app.tick_time
-  plan_full_screen(end)
+  plan_route(routes.delayed(routes.for_gold(:day), 104))
+  end = time_of(1051)
+  plan_resize(end, 80, 24)
   Stdin.after(end + 2s, "q")
   (code, screen) = tasks.all(main, () => {
     _ = tasks.sleep(500ms)
