@@ -443,19 +443,22 @@ test "a silver isn't called a new best once its save finds another game's gold i
   expect code == 0 and ghost_file.load("ghost.json").get(:day) == days_gold
 }
 
-// Each of these is a worse run than the one before, from gold down to running out of time.
-const delays = [3, 160, 320, 880]
-
-type Pace = Int where 0 <= it < 4
-type Step = play(is_night: Bool, Pace) | other_game(is_night: Bool, Pace) | save | failed_save
-type Steps = List<Step> where it.size <= 8
-
-fn shift_for(is_night: Bool) -> Shift {
-  if is_night { :night } else { :day }
+// How a run ends, on Day or Night, if its gold route is this many ticks late.
+table Finish | late_by: Int {
+  gold       | 30
+  silver     | 160
+  bronze     | 320
+  some_keys  | 880
+  no_keys    | 1800
 }
 
-fn route(shift: Shift, pace: Pace) -> routes.Script {
-  routes.delayed(routes.for_gold(shift), delays[pace])
+// With only two shifts, steps often name the same one.
+type DayOrNight = Shift where it is :day | :night
+type Step = play(DayOrNight, Finish) | other_game(DayOrNight, Finish) | save | failed_save
+type Steps = List<Step> where it.size <= 8
+
+fn route(shift: Shift, finish: Finish) -> routes.Script {
+  routes.delayed(routes.for_gold(shift), finish.late_by)
 }
 
 // Once a record's save is done, the verdict has to say whether the file has a better run.
@@ -465,13 +468,12 @@ fn check_verdicts(steps: [Step]) {
   for step in steps + [:save] {
     was_waiting = game.unsaved.get(game.attempt.shift) is not none
     match step {
-      :play(is_night, pace) => {
-        game.choose(shift_for(is_night))
-        routes.follow(edit game, route(game.attempt.shift, pace))
+      :play(shift, finish) => {
+        game.choose(shift)
+        routes.follow(edit game, route(shift, finish))
       }
-      :other_game(is_night, pace) => {
-        shift = shift_for(is_night)
-        _ = ghost_file.save_if_best("ghost.json", routes.played(shift, route(shift, pace)))
+      :other_game(shift, finish) => {
+        _ = ghost_file.save_if_best("ghost.json", routes.played(shift, route(shift, finish)))
       }
       :save => save_records("ghost.json", edit game)
       :failed_save => save_records("gone/ghost.json", edit game)
@@ -490,18 +492,33 @@ fn check_verdicts(steps: [Step]) {
   expect game.save_problem is none and game.unsaved.is_empty()
 }
 
+test "each Finish ends as its name says" {
+  (shift, finish) = (each(Shift.day, :night), each(Finish.all))
+  attempt = routes.played(shift, route(shift, finish))
+  keys = if attempt.deliveries.is_empty() { "no_keys" } else { "some_keys" }
+  expect (medals.earned_by(attempt)?.name else keys) == finish.name
+}
+
 test "the verdict says that another game saved a better run exactly when it did, on this shift" {
   set_time_limit(120s)
-  check_verdicts([:other_game(each(false, true), each(0..4)), :play(false, each(0..4))])
+  check_verdicts([:other_game(each(:day, :night), each(Finish.all)), :play(:day, each(Finish.all))])
 }
 
 test "what a save finds counts only against the runs that it beats, however late it comes" {
+  extreme: Finish = each(:gold, :no_keys)
   check_verdicts(
     each<List<Step>>(
-      [:other_game(false, 1), :play(false, 3), :save, :play(false, 2), :save, :play(false, 0)],
-      [:other_game(false, 1), :play(false, 2), :failed_save, :play(false, 0)],
-      [:other_game(false, 0), :play(false, 2), :failed_save, :play(true, 2)],
-      [:other_game(false, 0), :play(false, 2), :failed_save, :play(false, 3)],
+      [
+        :other_game(:day, :silver),
+        :play(:day, :some_keys),
+        :save,
+        :play(:day, :bronze),
+        :save,
+        :play(:day, extreme),
+      ],
+      [:other_game(:day, :silver), :play(:day, :bronze), :failed_save, :play(:day, extreme)],
+      [:other_game(:day, extreme), :play(:day, :bronze), :failed_save, :play(:night, :bronze)],
+      [:other_game(:day, extreme), :play(:day, :bronze), :failed_save, :play(:day, :some_keys)],
     )
   )
 }
