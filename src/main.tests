@@ -88,6 +88,21 @@ fn screen_after(time: Duration) -> Text {
 // The message, which is just above the list of keys.
 fn bottom_line(screen: Str) -> Text { screen.lines()[22].trim() }
 
+// Each name in these folders, hidden or not, with its mode and which file it is.
+fn listing(folders: [Text]) -> List<Text> {
+  var lines = List<Text>()
+  for folder in folders {
+    for name in io.list_names("./{folder}") {
+      details = file_details.metadata("./{folder}/{name}", follow: false) else panic("it's listed")
+      lines.push("{folder}/{name} {details.mode} {details.inode}")
+    }
+  }
+
+  lines
+}
+
+// The terminal and the command line.
+
 test "q quits, and the terminal is put back" {
   // If the q were lost, the program would rightly keep running.
   run_as_written()
@@ -115,10 +130,27 @@ test "it says so if there's no terminal" {
   expect main() == 1 and Log.lines.any(line => line.contains("can't use the terminal"))
 }
 
-test "a first run is saved" {
-  plan_one_key()
-  expect main() == 0 and ghost_file.load("ghost.json").get(:day)?.deliveries.size == 1
+test "it opens on Day, or on the shift that --shift names" {
+  run_as_written()
+  (option, height) = each<(List<Text>, Str)>(
+    ([], "1.80"),
+    (["--shift", "1"], "1.80"),
+    (["--shift", "2"], "55"),
+    (["--shift", "4"], "3.60"),
+  )
+  Env.arguments += option
+  Stdin.after(1s, "q")
+  expect main() == 0 and Stdout.out.contains(height)
 }
+
+test "any other shift is refused, without taking the screen" {
+  Env.arguments += ["--shift", each("0", "5", "night", "-1", "")]
+  Stdin.after(1s, "q")
+  expect main() == 2 and Log.lines.any(line => line.contains("--shift"))
+  expect Stdout.out.is_empty() and Terminal.mode is :normal
+}
+
+// Finding and reading the ghost file.
 
 test "a saved run is the ghost of the next game" {
   run_as_written()
@@ -126,32 +158,6 @@ test "a saved run is the ghost of the next game" {
   Stdin.after(1s, "d")
   Stdin.after(2s, "q")
   expect main() == 0 and Stdout.out.contains("40.40")
-}
-
-test "a record is saved while the game is still open, and again if that fails" {
-  plan_one_key(quit_at: 66s)
-  Fs.free_bytes = 0
-  (code, _) = tasks.all(main, () => {
-    _ = tasks.sleep(63s)
-    expect ghost_file.load("ghost.json").get(:day) is none
-    Fs.free_bytes = 1_000_000
-    _ = tasks.sleep(2s)
-    expect ghost_file.load("ghost.json").get(:day)?.deliveries.size == 1
-  })
-
-  expect code == 0
-}
-
-test "a record is saved on the way out, if it couldn't be before" {
-  plan_one_key(quit_at: 63_400ms)
-  Fs.free_bytes = 0
-  (code, _) = tasks.all(main, () => {
-    _ = tasks.sleep(63_390ms)
-    expect ghost_file.load("ghost.json").get(:day) is none
-    Fs.free_bytes = 1_000_000
-  })
-
-  expect code == 0 and ghost_file.load("ghost.json").get(:day)?.deliveries.size == 1
 }
 
 test "with no --ghost, the run is kept in the state folder" {
@@ -170,18 +176,6 @@ test "a ghost that can't be read isn't taken for a missing one" {
   Fs.denied = ["ghost.json"]
   Stdin.after(1s, "q")
   expect main() == 1 and Log.lines.any(line => line.contains("can't read the ghost"))
-}
-
-test "a saved run outlasts a worse one" {
-  plan_one_key()
-  _ = ghost_file.save_if_best("ghost.json", routes.every_key())
-  expect main() == 0 and ghost_file.load("ghost.json").get(:day) == routes.every_key()
-}
-
-test "it says so if a best run can't be saved" {
-  plan_one_key()
-  Fs.free_bytes = 0
-  expect main() == 1 and Log.lines.any(line => line.contains("wasn't saved"))
 }
 
 test "a file that isn't a ghost is named, and left alone" {
@@ -238,69 +232,17 @@ test "on a sound disk, the game starts exactly when a record could be saved wher
   expect code == (if can_save { 0 } else { 1 }) and Stdout.out.is_empty() != can_save
 }
 
-test "it opens on Day, or on the shift that --shift names" {
-  run_as_written()
-  (option, height) = each<(List<Text>, Str)>(
-    ([], "1.80"),
-    (["--shift", "1"], "1.80"),
-    (["--shift", "2"], "55"),
-    (["--shift", "4"], "3.60"),
-  )
-  Env.arguments += option
-  Stdin.after(1s, "q")
-  expect main() == 0 and Stdout.out.contains(height)
+// Saving a record.
+
+test "a first run is saved" {
+  plan_one_key()
+  expect main() == 0 and ghost_file.load("ghost.json").get(:day)?.deliveries.size == 1
 }
 
-test "any other shift is refused, without taking the screen" {
-  Env.arguments += ["--shift", each("0", "5", "night", "-1", "")]
-  Stdin.after(1s, "q")
-  expect main() == 2 and Log.lines.any(line => line.contains("--shift"))
-  expect Stdout.out.is_empty() and Terminal.mode is :normal
-}
-
-test "a record outlasts choosing another shift at once, even while its save is failing" {
-  io.save("ghost.json", ghost_file.old_one_key_file)
-  if each(true, false) { Fs.free_bytes = 0 }
-  Stdin.after(500ms, "2")
-  end = plan_gold(:night)
-  Stdin.after(end, "3")
-  Stdin.after(end + 2s, "q")
-  code = main_with_room_on_disk_after(end + 1990ms)
-  bests = ghost_file.load("ghost.json")
-  night = bests.get(:night) else panic("Night's record was lost")
-  expect code == 0 and night.now == 1341 and medals.earned_by(night) == :gold
-  expect bests.get(:day)?.delivery_time(:mouse_hole) == 161 and bests.get(:countdown) is none
-}
-
-test "the records of two shifts are both saved on the way out, if they couldn't be before" {
-  Fs.free_bytes = 0
-  Env.arguments += ["--shift", "3"]
-  Stdin.after(plan_gold(:countdown), "1")
-  end = plan_gold(:day, late_by: 1500)
-  Stdin.after(end + 100ms, "q")
-  code = main_with_room_on_disk_after(end + 90ms)
-  bests = ghost_file.load("ghost.json")
-  expect code == 0 and bests.get(:day) == routes.gold_run(:day)
-  expect bests.get(:countdown) == routes.gold_run(:countdown)
-}
-
-test "a game that opened before two others won gold doesn't spoil either with one key" {
-  Env.arguments += ["--shift", "3"]
-  plan_route(routes.giants_start)
-  Stdin.after(63s, "q")
-  golds = each([Shift.countdown, :fussy_guests], [:fussy_guests, :countdown])
-    .map(shift => routes.gold_run(shift))
-  is_alone = each(true, false)
-  (code, _) = tasks.all(main, () => {
-    _ = tasks.sleep(30s)
-    if not is_alone {
-      _ = tasks.map(golds, gold => ghost_file.save_if_best("ghost.json", gold))
-    }
-  })
-
-  bests = ghost_file.load("ghost.json")
-  expect code == 0 and bests.get(:countdown)?.deliveries.size == if is_alone { 1 } else { 5 }
-  expect is_alone or golds.all(gold => bests.get(gold.shift) == gold)
+test "a saved run outlasts a worse one" {
+  plan_one_key()
+  _ = ghost_file.save_if_best("ghost.json", routes.every_key())
+  expect main() == 0 and ghost_file.load("ghost.json").get(:day) == routes.every_key()
 }
 
 test "a run in which he went back is saved without the dropped moves, for the next game's ghost" {
@@ -321,6 +263,58 @@ test "a run in which he went back is saved without the dropped moves, for the ne
     == [(4, 197), (5, 240), (1, 620), (2, 790), (3, 947)]
 }
 
+test "a record is saved while the game is still open, and again if that fails" {
+  plan_one_key(quit_at: 66s)
+  Fs.free_bytes = 0
+  (code, _) = tasks.all(main, () => {
+    _ = tasks.sleep(63s)
+    expect ghost_file.load("ghost.json").get(:day) is none
+    Fs.free_bytes = 1_000_000
+    _ = tasks.sleep(2s)
+    expect ghost_file.load("ghost.json").get(:day)?.deliveries.size == 1
+  })
+
+  expect code == 0
+}
+
+test "a record is saved on the way out, if it couldn't be before" {
+  plan_one_key(quit_at: 63_400ms)
+  Fs.free_bytes = 0
+  (code, _) = tasks.all(main, () => {
+    _ = tasks.sleep(63_390ms)
+    expect ghost_file.load("ghost.json").get(:day) is none
+    Fs.free_bytes = 1_000_000
+  })
+
+  expect code == 0 and ghost_file.load("ghost.json").get(:day)?.deliveries.size == 1
+}
+
+test "the records of two shifts are both saved on the way out, if they couldn't be before" {
+  Fs.free_bytes = 0
+  Env.arguments += ["--shift", "3"]
+  Stdin.after(plan_gold(:countdown), "1")
+  end = plan_gold(:day, late_by: 1500)
+  Stdin.after(end + 100ms, "q")
+  code = main_with_room_on_disk_after(end + 90ms)
+  bests = ghost_file.load("ghost.json")
+  expect code == 0 and bests.get(:day) == routes.gold_run(:day)
+  expect bests.get(:countdown) == routes.gold_run(:countdown)
+}
+
+test "a record outlasts choosing another shift at once, even while its save is failing" {
+  io.save("ghost.json", ghost_file.old_one_key_file)
+  if each(true, false) { Fs.free_bytes = 0 }
+  Stdin.after(500ms, "2")
+  end = plan_gold(:night)
+  Stdin.after(end, "3")
+  Stdin.after(end + 2s, "q")
+  code = main_with_room_on_disk_after(end + 1990ms)
+  bests = ghost_file.load("ghost.json")
+  night = bests.get(:night) else panic("Night's record was lost")
+  expect code == 0 and night.now == 1341 and medals.earned_by(night) == :gold
+  expect bests.get(:day)?.delivery_time(:mouse_hole) == 161 and bests.get(:countdown) is none
+}
+
 test "a record outlasts going back at once, even while its save is failing" {
   if each(true, false) { Fs.free_bytes = 0 }
   end = plan_gold(:day)
@@ -329,6 +323,14 @@ test "a record outlasts going back at once, even while its save is failing" {
   code = main_with_room_on_disk_after(end + 1990ms)
   expect code == 0 and ghost_file.load("ghost.json").get(:day) == routes.gold_run(:day)
 }
+
+test "it says so if a best run can't be saved" {
+  plan_one_key()
+  Fs.free_bytes = 0
+  expect main() == 1 and Log.lines.any(line => line.contains("wasn't saved"))
+}
+
+// The warning that records can't be saved.
 
 test "in a folder that he can't write in, he's warned before each run, and can race its ghost" {
   run_as_written()
@@ -382,19 +384,6 @@ test "with a link into a missing folder, he's warned until a save succeeds, afte
 // What's at the name that `--ghost` gives, or at the end of its links.
 type Found = nothing | a_ghost | a_read_only_ghost | no_folder
 
-// Each name in these folders, hidden or not, with its mode and which file it is.
-fn listing(folders: [Text]) -> List<Text> {
-  var lines = List<Text>()
-  for folder in folders {
-    for name in io.list_names("./{folder}") {
-      details = file_details.metadata("./{folder}/{name}", follow: false) else panic("it's listed")
-      lines.push("{folder}/{name} {details.mode} {details.inode}")
-    }
-  }
-
-  lines
-}
-
 test "it warns exactly when a save would fail, and opening and quitting makes or changes no file" {
   run_as_written()
   found = each(Found.all)
@@ -426,6 +415,27 @@ test "it warns exactly when a save would fail, and opening and quitting makes or
   expect bottom_line(screen) == if can_save { opening_words } else { warning }
 }
 
+// Other games that share the file.
+
+test "a game that opened before two others won gold doesn't spoil either with one key" {
+  Env.arguments += ["--shift", "3"]
+  plan_route(routes.giants_start)
+  Stdin.after(63s, "q")
+  golds = each([Shift.countdown, :fussy_guests], [:fussy_guests, :countdown])
+    .map(shift => routes.gold_run(shift))
+  is_alone = each(true, false)
+  (code, _) = tasks.all(main, () => {
+    _ = tasks.sleep(30s)
+    if not is_alone {
+      _ = tasks.map(golds, gold => ghost_file.save_if_best("ghost.json", gold))
+    }
+  })
+
+  bests = ghost_file.load("ghost.json")
+  expect code == 0 and bests.get(:countdown)?.deliveries.size == if is_alone { 1 } else { 5 }
+  expect is_alone or golds.all(gold => bests.get(gold.shift) == gold)
+}
+
 test "a silver isn't called a new best once its save finds another game's gold in the file" {
   plan_route(routes.delayed(routes.for_gold(:day), 104))
   end = time_of(1051)
@@ -442,6 +452,8 @@ test "a silver isn't called a new best once its save finds another game's gold i
   expect screen.contains("[1 Day: silver]") and screen.contains("Best: 5 keys in 35.03 s")
   expect code == 0 and ghost_file.load("ghost.json").get(:day) == days_gold
 }
+
+// The verdict against the file, for any order of runs and saves.
 
 // How a run ends, on Day or Night, if its gold route is this many ticks late.
 table Finish | late_by: Int {
