@@ -77,6 +77,19 @@ fn main_with_room_on_disk_after(time: Duration) -> u8 {
   code
 }
 
+// Runs a second game on the same disk, with a tiny terminal of its own, and returns its exit code.
+fn win_days_gold_in_another_window() -> u8 {
+  var keyboard = FakeStdin { input: [], stays_open: true }
+  for (tick, command) in routes.for_gold(:day) { keyboard.after(time_of(tick), key_for(command)) }
+  keyboard.after(time_of(days_gold.now) + 1s, "q")
+  with Stdin = take keyboard,
+      Stdout, Console = FakeStdout.new(),
+      Signals = FakeSignals.new(),
+      Terminal = FakeTerminal { columns: 8, rows: 4 } {
+    main()
+  }
+}
+
 // Waits, and returns what an 80 by 24 terminal shows by then.
 fn screen_after(time: Duration) -> Text {
   _ = tasks.sleep(time)
@@ -169,6 +182,15 @@ test "with no --ghost, the run is kept in the state folder" {
   Env.arguments = []
   Env.vars[name] = "/mine"
   expect main() == 0 and Fs.files.has(path)
+}
+
+test "with no --ghost and no state folder, it says so, draws nothing and makes no file" {
+  Env.arguments = []
+  Stdin.after(1s, "q")
+  expect main() == 1 and Stdout.out.is_empty() and Fs.files.is_empty() and io.list_names(".") == []
+  expect Log.lines == [
+    "corridor: there's nowhere to keep the ghost: HOME: it isn't set, so name a file with --ghost",
+  ]
 }
 
 test "a ghost that can't be read isn't taken for a missing one" {
@@ -451,6 +473,27 @@ test "a silver isn't called a new best once its save finds another game's gold i
     == "Every key in 35.03 s: silver. Gold takes 35 s. Another game saved a better run"
   expect screen.contains("[1 Day: silver]") and screen.contains("Best: 5 keys in 35.03 s")
   expect code == 0 and ghost_file.load("ghost.json").get(:day) == days_gold
+}
+
+test "a tie with another window's run is a new best, and leaves the file as that window saved it" {
+  // Both windows open at once, and this one's run begins three seconds after the other's.
+  plan_route(routes.for_gold(:day) + [(22, :right)], late_by: 90)
+  end = time_of(90 + days_gold.now)
+  plan_resize(end, 80, 24)
+  Stdin.after(end + 2s, "q")
+
+  (code, screen, as_saved) = tasks.all(
+    main,
+    () => screen_after(end + 1s),
+    () => {
+      expect win_days_gold_in_another_window() == 0
+      io.read("ghost.json")
+    },
+  )
+
+  expect bottom_line(screen) == "Every key in 31.57 s: gold. A new best! R races its ghost."
+  expect code == 0 and io.read("ghost.json") == as_saved
+  expect ghost_file.load("ghost.json").get(:day) == days_gold
 }
 
 // The verdict against the file, for any order of runs and saves.
