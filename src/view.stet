@@ -1,37 +1,23 @@
-// What the screen shows, and what each key does.
+// What the screen shows.
 import extra/term_ui as ui
 import extra/tui { Frame, Style }
 import ./app { App }
+import ./controls
 import ./figure
 import ./hints
 import ./labels { Label }
 import ./ladders { Way }
 import ./picture { Picture, Rgb, terminal_color }
-import ./porter { Command, Porter }
+import ./porter { Porter }
 import ./rooms { Room }
 import ./run
 import ./scenery
 import ./shifts { Shift }
 import ./words
 
-fn key_help(game: App) -> Text {
-  other = if game.is_between_runs() { "1-4 shift" } else { "M map" }
-  back = if game.phase is :ready { "" } else { "B back  " }
-  "←→ run  Space jump  ↑ climb  ↓ stop/down  {other}  {back}R restart  Q quit"
-}
-
-table command_for(key: tui.Key) -> Command? {
-  :left or :char('a') or :char('A')  => :left
-  :right or :char('d') or :char('D') => :right
-  :up or :char('w') or :char('W')    => :up
-  :down or :char('s') or :char('S')  => :down
-  :char(' ')                         => :jump
-  else                               => none
-}
-
 // This runs several times for each key or timer, so the state may change only inside a handler.
 pub fn show(edit game: App) {
-  ui.intercept_keys(event => event is :key(key, :plain) and press(edit game, key))
+  ui.intercept_keys(event => event is :key(key, :plain) and controls.press(edit game, key))
   if ui.every("tick", app.tick_time) { game.advance_to(ui.elapsed()) }
 
   shift = game.attempt.shift
@@ -40,21 +26,7 @@ pub fn show(edit game: App) {
   ui.canvas((edit frame) => draw_hotel(edit frame, game))
   if game.phase is not :running { room_list(game) }
   ui.label(words.message(game), style: Style { bold: true }, align: :center)
-  ui.label(key_help(game), style: Style { dim: true }, align: :center)
-}
-
-// Returns whether the key is one of the game's.
-fn press(edit game: App, key: tui.Key) -> Bool {
-  match key {
-    :char('m' | 'M' | 'p' | 'P') | :escape => game.toggle_pause()
-    :char('b' | 'B') => game.go_back()
-    :char('r' | 'R') => game.restart()
-    :char(digit) if digit is '1'..='4' => game.choose(shifts.numbered(Int(digit) - Int('0')))
-    :char('q' | 'Q') => ui.quit()
-    else => game.steer(command_for(key) else return false)
-  }
-
-  true
+  ui.label(controls.help(game), style: Style { dim: true }, align: :center)
 }
 
 fn badge(color: Rgb) -> Style {
