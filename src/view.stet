@@ -2,17 +2,18 @@
 import extra/term_ui as ui
 import extra/tui { Frame, Style }
 import ./app { App }
+import ./badges { badge, room_badge }
 import ./controls
 import ./figure
 import ./hints
 import ./labels { Label }
 import ./ladders { Way }
-import ./picture { Picture, Rgb, terminal_color }
+import ./picture { Picture, Rgb }
 import ./porter { Porter }
 import ./rooms { Room }
-import ./run
 import ./scenery
 import ./shifts { Shift }
+import ./top_line
 import ./words
 
 // This runs several times for each key or timer, so the state may change only inside a handler.
@@ -21,55 +22,12 @@ pub fn show(edit game: App) {
   if ui.every("tick", app.tick_time) { game.advance_to(ui.elapsed()) }
 
   shift = game.attempt.shift
-  status_bar(game)
+  top_line.show(game)
   if game.is_between_runs() { shift_list(game) } else { beside_medal_times(shift.title, shift) }
   ui.canvas((edit frame) => draw_hotel(edit frame, game))
   if game.phase is not :running { room_list(game) }
   ui.label(words.message(game), style: Style { bold: true }, align: :center)
   ui.label(controls.help(game), style: Style { dim: true }, align: :center)
-}
-
-fn badge(color: Rgb) -> Style {
-  Style { color: terminal_color(scenery.stone), background: terminal_color(color), bold: true }
-}
-
-fn room_badge(game: App, room: Room) -> Style {
-  badge(if game.attempt.has_delivered(room) { scenery.green } else { scenery.gold })
-}
-
-const status_gap = 2
-
-fn status_bar(game: App) {
-  ui.with_size(height: :auto, (columns, _) => ui.row(gap: status_gap, () => status(game, columns)))
-}
-
-// The first part that doesn't fit is left out whole, and so is all that follows it.
-fn status(game: App, columns: Size) {
-  ticks_left = run.time_limit - game.attempt.now
-  is_late = ticks_left < 10 * run.ticks_per_second
-  clock = " {words.seconds(ticks_left).pad_start(5)} "
-  ui.label(clock, style: badge(if is_late { 0xff6060 } else { 0xffffff }))
-
-  var spare = columns - clock.size - status_gap
-  ui.row(
-    () => for room in Room.all {
-      mark = if game.attempt.has_delivered(room) { " ✓ " } else { " {room.number()} " }
-      ui.label(mark, style: room_badge(game, room))
-      spare -= mark.char_count()
-    }
-  )
-
-  (body, bold) = (game.attempt.porter.body, Style { bold: true })
-  label_if_room(edit spare, words.height(body.height), bold)
-  label_if_room(edit spare, words.weight(body.milligrams()), bold)
-  if body.posture is :squeezing { label_if_room(edit spare, "squeezing", Style {}) }
-  label_if_room(edit spare, words.heading(game), bold, width: :fill)
-}
-
-// One that fills the rest of the row is at its far end.
-fn label_if_room(edit spare: Int, text: Str, style: Style, width: ui.Length = :auto) {
-  spare -= status_gap + text.char_count()
-  if spare >= 0 { ui.label(text, style, align: :right, width) }
 }
 
 // This keeps to three rows, since each one makes the map smaller.
@@ -84,7 +42,7 @@ fn shift_list(game: App) {
 fn shift_label(game: App, shift: Shift) {
   text = "{shift.number()} {words.standing(game, shift)}"
   if shift == game.attempt.shift {
-    ui.label("[{text}]", style: badge(0xffffff))
+    ui.label("[{text}]", style: badge(badges.white))
   } else {
     ui.label(" {text} ")
   }
@@ -101,7 +59,7 @@ fn beside_medal_times(text: Str, shift: Shift) {
 fn room_list(game: App) {
   for room in hints.order(game.attempt.shift) {
     ui.row(gap: 1, () => {
-      ui.label(" {room.number()} ", style: room_badge(game, room))
+      ui.label(" {room.number()} ", style: room_badge(game.attempt, room))
       ui.label(words.room_report(game, room))
     })
   }

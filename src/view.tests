@@ -1,7 +1,9 @@
 import ./camera
 import ./geometry { Rect }
+import ./picture { terminal_color }
 import ./porter { Command }
 import ./routes
+import ./run
 import ./screens { Screen }
 
 test "a screen of any size can be drawn" {
@@ -91,14 +93,6 @@ test "a shelf that the player breaks is gone from the screen, and one that the g
   canvas = Picture(wide.0, wide.1, game.camera, scenery.stone)
   color = pixels_of(game).get((canvas.column(-3400), canvas.row(650)))
   expect color is not none and (color == terminal_color(0xe0c090)) != is_player
-}
-
-test "the status bar has the player's size, and not the ghost's" {
-  var screen = Screen(routes.new_game(routes.one_key_run()))
-  screen.play(" ", 60)
-  expect screen.text.contains("1.80 m  72.0 kg")
-  screen.play("rd", 20)
-  expect screen.text.contains("1.65 m  55.7 kg")
 }
 
 test "a ghost that's out of sight is pointed to" {
@@ -401,41 +395,4 @@ test "wherever he goes, at 80 by 24 or more, every label shows whole, close to i
   }
 
   check_map(game, size)
-}
-
-test "a narrow window keeps the clock and the rooms, and loses the title first" {
-  (columns, line) = each<(Int, Str)>(
-    (80, " 60.00    1  2  3  4  5   1.80 m  72.0 kg                 THE SHRINKING CORRIDOR"),
-    (60, " 60.00    1  2  3  4  5   1.80 m  72.0 kg"),
-    (50, " 60.00    1  2  3  4  5   1.80 m  72.0 kg"),
-    (40, " 60.00    1  2  3  4  5   1.80 m"),
-  )
-  expect Screen(size: (columns, 24)).top_line() == line
-}
-
-test "at any width, the top line has as many whole parts as fit, in order of importance" (
-  shift: Shift,
-  tick: run.Tick,
-  has_ghost: Bool,
-) {
-  var game = routes.new_game(if has_ghost { routes.gold_run(shift) } else { none }, shift)
-  routes.follow(edit game, routes.for_gold(shift), until: tick)
-  (attempt, body) = (game.attempt, game.attempt.porter.body)
-  rooms =
-    Room.all.map(room => if attempt.has_delivered(room) { " ✓ " } else { " {room.number()} " })
-  var parts: List<Text> = [
-    " {words.seconds(1800 - attempt.now).pad_start(5)} ",
-    rooms.join(""),
-    words.height(body.height),
-    words.weight(body.milligrams()),
-  ]
-  if body.posture is :squeezing { parts.push("squeezing") }
-  parts.push(words.heading(game))
-
-  // The clock and the rooms take 24 columns.
-  for columns in reverse 24..=80 {
-    while parts.join("  ").char_count() > columns { _ = parts.pop() }
-    screen = Screen(game, size: (columns, 24))
-    expect screen.top_line().words().list() == parts.join(" ").words().list()
-  }
 }
