@@ -12,7 +12,7 @@ import ./picture { Picture, Rgb }
 import ./porter { Porter }
 import ./rooms { Room }
 import ./scenery
-import ./shifts { Shift }
+import ./shift_list
 import ./top_line
 import ./words
 
@@ -21,39 +21,12 @@ pub fn show(edit game: App) {
   ui.intercept_keys(event => event is :key(key, :plain) and controls.press(edit game, key))
   if ui.every("tick", app.tick_time) { game.advance_to(ui.elapsed()) }
 
-  shift = game.attempt.shift
   top_line.show(game)
-  if game.is_between_runs() { shift_list(game) } else { beside_medal_times(shift.title, shift) }
+  shift_list.show(game)
   ui.canvas((edit frame) => draw_hotel(edit frame, game))
   if game.phase is not :running { room_list(game) }
   ui.label(words.message(game), style: Style { bold: true }, align: :center)
   ui.label(controls.help(game), style: Style { dim: true }, align: :center)
-}
-
-// This keeps to three rows, since each one makes the map smaller.
-fn shift_list(game: App) {
-  chosen = game.attempt.shift
-  ui.row(() => for shift in Shift.all { shift_label(game, shift) })
-  ui.label(" {words.rule(chosen)}")
-  beside_medal_times(words.best_run(game), chosen)
-}
-
-// The brackets mark the chosen shift on a terminal that has no colors.
-fn shift_label(game: App, shift: Shift) {
-  text = "{shift.number()} {words.standing(game, shift)}"
-  if shift == game.attempt.shift {
-    ui.label("[{text}]", style: badge(badges.white))
-  } else {
-    ui.label(" {text} ")
-  }
-}
-
-fn beside_medal_times(text: Str, shift: Shift) {
-  ui.row(() => {
-    ui.label(" {text}", style: Style { bold: true })
-    ui.spacer()
-    ui.label(words.medal_times(shift))
-  })
 }
 
 fn room_list(game: App) {
