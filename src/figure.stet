@@ -4,6 +4,8 @@ import ./porter { Porter }
 
 pub type Look = solid | ghostly
 
+pub const ghost_color = 0xd8f0ff
+
 // Each drawing faces right. Its last two rows are his feet in the two halves of a stride.
 const large: List<Text> = [
   " rrr ",
@@ -76,6 +78,6 @@ fn paint_pixel(edit canvas: Picture, column: Int, row: Int, color: Rgb, look: Lo
   behind = canvas.get(column, row) else return
   canvas.set(column, row, match look {
     :solid => color
-    :ghostly => blend(behind, 0xd8f0ff, 60)
+    :ghostly => blend(behind, ghost_color, 60)
   })
 }

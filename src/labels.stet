@@ -1,7 +1,18 @@
-// Keeps the labels over the hotel from covering each other.
-import ./picture { Rgb }
+// The labels and the ladders' arrows over the hotel: which are due, and where each one goes so that
+// none covers another.
+import extra/tui { Frame }
+import ./app { App }
+import ./badges { badge }
+import ./figure
+import ./ladders { Way }
+import ./picture { Picture, Rgb }
+import ./porter { Porter }
+import ./rooms { Room }
+import ./scenery
 
-pub data Label {
+const your_color = 0xff8080
+
+data Label {
   text: Text,
   color: Rgb,
   // The cell where it begins.
@@ -9,6 +20,66 @@ pub data Label {
   row: Int,
   // It points off the top or the bottom of the screen, so it should keep to that edge.
   keeps_row: Bool = false,
+}
+
+// `canvas` is the picture of the hotel that's already on the frame.
+pub fn draw(edit frame: Frame, canvas: Picture, game: App) {
+  (arrows, names) = (ladder_arrows(canvas, game), name_labels(canvas, game))
+  for label in arrange(arrows, names, frame.columns, frame.rows) {
+    frame.put(label.column, label.row, label.text, badge(label.color))
+  }
+}
+
+// The ghost's comes last, so that it doesn't push the rooms' about as it passes them.
+fn name_labels(canvas: Picture, game: App) -> List<Label> {
+  var names = List<Label>()
+  if game.phase is not :running {
+    names.push(point_out(canvas, head_of(game.attempt.porter), "you", your_color))
+  }
+
+  for room in Room.all {
+    if game.attempt.has_delivered(room) { continue }
+    names.push(point_out(canvas, (room.x, room.door().top), "{room.number()}", scenery.gold))
+  }
+
+  if game.rival is some(rival) and game.phase is not :ready {
+    names.push(point_out(canvas, head_of(rival.run.porter), "G", figure.ghost_color))
+  }
+
+  names
+}
+
+fn head_of(walker: Porter) -> (Int, Int) { (walker.body.x, walker.body.outline().top) }
+
+// Labels a place from above. If it's out of sight, the label is at the edge, and points to it.
+fn point_out(canvas: Picture, place: (Int, Int), name: Str, color: Rgb) -> Label {
+  (columns, rows) = (canvas.width, canvas.height / 2)
+  (column, row) = (canvas.column(place.0), canvas.row(place.1).floor_div(2) - 1)
+  (text, keeps_row) = if column < 0 {
+    ("<{name}", false)
+  } else if column >= columns {
+    ("{name}>", false)
+  } else if row < -1 {
+    ("^{name}", true)
+  } else if row >= rows {
+    ("v{name}", true)
+  } else {
+    ("{name}", false)
+  }
+
+  left = max(min(column - text.size / 2, columns - text.size), 0)
+  Label { text, color, column: left, row: row.clamp(0, rows - 1), keeps_row }
+}
+
+fn ladder_arrows(canvas: Picture, game: App) -> List<Label> {
+  walker = game.attempt.porter
+  if game.phase is not :running or walker.activity is not :free { return [] }
+  Way.all.filter_map(way => {
+    climb = try walker.climb_in_reach(way)
+    (text, rows_down) = if way is :up { (" ↑ ", -4) } else { (" ↓ ", 1) }
+    row = canvas.row(walker.body.y) / 2 + rows_down
+    Label { text, color: scenery.trapdoor_blue, column: canvas.column(climb.ladder.x) - 1, row }
+  })
 }
 
 // Labels that only touch meet too, or rooms 1 and 3 would read as 13.
@@ -36,7 +107,7 @@ spec fn shows(placed: [Label], text: Str, columns: Int, rows: Int) -> Bool {
 
 // Returns `fixed` as it is, and then `wanted`. Where two would meet, the later one moves. It's left
 // out if there's no free place, which takes a screen with fewer rows than there are labels.
-pub fn arrange(fixed: [Label], wanted: [Label], columns: Size, rows: Size) -> List<Label> {
+fn arrange(fixed: [Label], wanted: [Label], columns: Size, rows: Size) -> List<Label> {
   claim result.size >= fixed.size and result[..fixed.size] == fixed
   claim every i in fixed.size..result.size {
     every j in 0..i { not share_a_cell(result[i], result[j]) }

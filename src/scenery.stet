@@ -11,6 +11,7 @@ import ./run { Run }
 pub const stone = 0x120e16
 pub const gold = 0xffc83c
 pub const green = 0x58c878
+pub const trapdoor_blue = 0x80b8e8
 const plaster = 0x9c8468
 const wallpaper = 0x1c5054
 const paneling = 0x40281c
@@ -133,7 +134,7 @@ fn paint_door(edit canvas: Picture, room: Room, is_delivered: Bool) {
 table color_of(material: Material) -> Rgb {
   :shelf    => 0xe0c090
   :boards   => 0xb07038
-  :trapdoor => 0x80b8e8
+  :trapdoor => trapdoor_blue
 }
 
 fn paint_floors(edit canvas: Picture, ground: Floors) {
