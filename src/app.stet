@@ -4,6 +4,7 @@ import ./ghost { Ghost }
 import ./history
 import ./medals { Medal }
 import ./porter { Command }
+import ./ranking
 import ./records { Records }
 import ./run { Event, Run }
 import ./shifts { Shift }
@@ -92,7 +93,7 @@ pub type App {
 
 spec fn is_no_worse(before: Run?, after: Run?) -> Bool {
   if before is some(was) {
-    after is some(now) and (now == was or ghost.beats(now.deliveries, was.deliveries))
+    after is some(now) and (now == was or ranking.beats(now.deliveries, was.deliveries))
   }
 }
 
@@ -111,19 +112,19 @@ pub fn App.new(bests: Records, shift: Shift, can_save: Bool = true) -> App {
 fn ghost_of(best: Run?) -> Ghost? { best.map(record => Ghost(record.shift, record.moves)) }
 
 pub fn App.has_set_record(self) -> Bool {
-  @phase is :over and ghost.is_record(@attempt, @to_beat.get(@attempt.shift))
+  @phase is :over and ranking.is_record(@attempt, @to_beat.get(@attempt.shift))
 }
 
 // Whether a save has found a run of this shift that's better than the one that has just ended.
 pub fn App.is_outdone(self) -> Bool {
-  @in_file.get(@attempt.shift) is some(kept) and ghost.beats(kept.deliveries, @attempt.deliveries)
+  @in_file.get(@attempt.shift) is some(kept) and ranking.beats(kept.deliveries, @attempt.deliveries)
 }
 
 // A shift's best run, which may be the one that has just ended.
 pub fn App.best(self, shift: Shift) -> read Run? {
   spec held = @to_beat.get(shift)
   spec is_record =
-    @attempt.shift == shift and @attempt.is_over() and ghost.is_record(@attempt, held)
+    @attempt.shift == shift and @attempt.is_over() and ranking.is_record(@attempt, held)
   claim if is_record { result == @attempt } else { result == held }
 
   if shift == @attempt.shift and @has_set_record() { @attempt } else { @to_beat.get(shift) }

@@ -27,13 +27,6 @@ test "at every tick, a ghost is where the porter was, at his size" (
   }
 }
 
-test "more keys make a record, then less time, and a tie or no keys doesn't" {
-  (quick, slow, all) = (routes.one_key_run(), routes.one_key_run(late_by: 1), routes.every_key())
-  expect is_record(slow, none) and is_record(quick, slow) and is_record(all, quick)
-  expect not is_record(slow, quick) and not is_record(quick, all)
-  expect not is_record(quick, quick) and not is_record(replay(:day, []), none)
-}
-
 // A terminal repeats a key that's held down, so a run can have thousands of moves.
 test "a run in which a key is held down is replayed to its last move" {
   var attempt = Run()

@@ -5,6 +5,7 @@ import json { Json }
 import settings
 import unix { FileInfo }
 import ./ghost
+import ./ranking
 import ./records { Records }
 import ./run { Move, Run }
 import ./shifts { Shift }
@@ -110,7 +111,7 @@ fn better_of(contents: [u8]?, attempt: Run) -> (List<u8>, Run) {
   claim if succeeds {
     before = decode(contents)
     held = before.best(attempt.shift)
-    if contents is some(text) and held is some(best) and not ghost.is_record(attempt, held) {
+    if contents is some(text) and held is some(best) and not ranking.is_record(attempt, held) {
       result.0 == text and result.1 == best
     } else {
       json.spells(result.0, with_ghost(before, attempt)) and result.1 == attempt
@@ -120,7 +121,7 @@ fn better_of(contents: [u8]?, attempt: Run) -> (List<u8>, Run) {
   saved = decode(contents)
   if contents is some(text)
       and saved.best(attempt.shift) is some(best)
-      and not ghost.is_record(attempt, best) {
+      and not ranking.is_record(attempt, best) {
     return (copy text, best)
   }
 

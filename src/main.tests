@@ -5,10 +5,10 @@ import system { FakeDisk, FakeEnv, FakeLog, FakeStdin, FakeStdout }
 import tasks
 import unix { FakeTerminal }
 import extra/tui
-import ./ghost
 import ./hints
 import ./medals
 import ./porter
+import ./ranking
 import ./routes
 import ./words
 
@@ -537,7 +537,7 @@ fn check_verdicts(steps: [Step]) {
     if game.phase is not :over or game.save_problem is not none { continue }
     line = words.message(game)
     in_file = ghost_file.load("ghost.json").get(game.attempt.shift)
-    is_beaten = in_file is some(best) and ghost.beats(best.deliveries, game.attempt.deliveries)
+    is_beaten = in_file is some(best) and ranking.beats(best.deliveries, game.attempt.deliveries)
     (says_beaten, says_best) = (line.contains("Another game"), line.contains("A new best!"))
     expect line.char_count() <= 80 and (is_beaten or not says_beaten)
     expect (says_beaten != says_best) == game.has_set_record()

@@ -1,5 +1,5 @@
 // The medal that a run earns.
-import ./ghost
+import ./ranking
 import ./rooms { Room }
 import ./run { Run }
 import ./shifts { Shift }
@@ -36,7 +36,7 @@ pub fn earned_by(attempt: Run) -> Medal? {
 
 // A shift's medal is its best run's, so a new record mustn't have a lesser one.
 pub proof fn a_record_keeps_the_medal(before: Run, after: Run) {
-  require after.shift == before.shift, ghost.beats(after.deliveries, before.deliveries)
+  require after.shift == before.shift, ranking.beats(after.deliveries, before.deliveries)
 
   claim if earned_by(before) is some(had) { earned_by(after) is some(has) and has.rank >= had.rank }
 }

@@ -1,9 +1,9 @@
 import ./geometry { Rect }
 import ./picture { terminal_color }
 import ./routes
+import ./run
 import ./screens { Screen }
 import ./shifts { Shift }
-import ./run
 
 // The picture of the hotel.
 

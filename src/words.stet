@@ -1,10 +1,10 @@
 // What the game says to the player.
 import ./app { App }
 import ./body { Body }
-import ./ghost
 import ./hints
 import ./medals
 import ./porter { Mishap }
+import ./ranking
 import ./rooms { Room }
 import ./run
 import ./shifts { Refusal, Shift }
@@ -63,7 +63,7 @@ pub fn message(game: App) -> Text {
   // A record that a save has found to be beaten isn't called a new best.
   claim if game.has_set_record() and game.save_problem is none {
     is_beaten = game.in_file.get(game.attempt.shift) is some(kept)
-      and ghost.beats(kept.deliveries, game.attempt.deliveries)
+      and ranking.beats(kept.deliveries, game.attempt.deliveries)
     result.ends_with(
       if is_beaten { "Another game saved a better run" } else { "A new best! R races its ghost." }
     )
