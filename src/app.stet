@@ -7,6 +7,7 @@ import ./porter { Command }
 import ./ranking
 import ./records { Records }
 import ./run { Event, Run }
+import ./saving { Saving }
 import ./shifts { Shift }
 
 pub const tick_time = 1s / run.ticks_per_second
@@ -28,12 +29,7 @@ pub type App {
   pub readonly to_beat: Records,
   // The chosen shift's run to beat, as far as the clock has got.
   pub readonly rival: Ghost?,
-  pub readonly unsaved: Records,
-  // What each shift's last save left in the file, which may be another game's run.
-  pub readonly in_file: Records,
-  // What the game found when it opened, until a save succeeds.
-  pub readonly can_save: Bool,
-  pub readonly save_problem: Text? = none,
+  pub readonly saving: Saving,
   // How long the program had been running at the last frame.
   pub readonly last_frame: Duration = 0s,
   news: News? = none,
@@ -50,10 +46,6 @@ pub type App {
     rival.script == best.moves
       and rival.run.shift == @attempt.shift
       and (rival.run.now == @attempt.now or (rival.run.is_over() and rival.run.now < @attempt.now))
-  }
-
-  claim every shift: Shift {
-    if @unsaved.get(shift) is some(record) { record.is_over() and record.deliveries.size > 0 }
   }
 
   // Nothing swaps a shift's best run for a worse one.
@@ -84,11 +76,13 @@ pub type App {
   claim every method except [note_saved] {
     every shift: Shift {
       is_new = @has_set_record() and old @phase is not :over and shift == @attempt.shift
-      @unsaved.get(shift) == if is_new { some(@attempt) } else { old @unsaved.get(shift) }
+      @saving.unsaved.get(shift)
+        == if is_new { some(@attempt) } else { old @saving.unsaved.get(shift) }
     }
   }
 
-  claim every method except [note_saved] { @can_save == old @can_save and @in_file == old @in_file }
+  claim every method except [note_saved] { @saving.in_file == old @saving.in_file }
+  claim every method except [note_saved, note_save_failed] { @saving.status == old @saving.status }
   claim every method except [choose, get_ready] { @attempt.shift == old @attempt.shift }
 
 spec fn is_no_worse(before: Run?, after: Run?) -> Bool {
@@ -97,15 +91,13 @@ spec fn is_no_worse(before: Run?, after: Run?) -> Bool {
   }
 }
 
-pub fn App.new(bests: Records, shift: Shift, can_save: Bool = true) -> App {
+pub fn App.new(bests: Records, shift: Shift, can_save: Bool) -> App {
   App {
     attempt: Run(shift),
     camera: camera.whole_hotel,
     to_beat: bests,
     rival: ghost_of(bests.get(shift)),
-    unsaved: Records(),
-    in_file: Records(),
-    can_save,
+    saving: Saving(can_save),
   }
 }
 
@@ -113,11 +105,6 @@ fn ghost_of(best: Run?) -> Ghost? { best.map(record => Ghost(record.shift, recor
 
 pub fn App.has_set_record(self) -> Bool {
   @phase is :over and ranking.is_record(@attempt, @to_beat.get(@attempt.shift))
-}
-
-// Whether a save has found a run of this shift that's better than the one that has just ended.
-pub fn App.is_outdone(self) -> Bool {
-  @in_file.get(@attempt.shift) is some(kept) and ranking.beats(kept.deliveries, @attempt.deliveries)
 }
 
 // A shift's best run, which may be the one that has just ended.
@@ -132,22 +119,28 @@ pub fn App.best(self, shift: Shift) -> read Run? {
 
 pub fn App.medal(self, shift: Shift) -> Medal? { medals.earned_by(try @best(shift)) }
 
-// A failure is shown for as long as any shift's record is waiting.
-pub fn App.note_saved(edit self, saved: Shift, kept: Run) {
+pub fn App.note_saved(edit self, kept: Run) {
+  claim @saving.in_file.get(kept.shift) == kept
   claim every shift: Shift {
-    @unsaved.get(shift) == if shift == saved { none } else { old @unsaved.get(shift) }
+    @saving.unsaved.get(shift)
+      == if shift == kept.shift { none } else { old @saving.unsaved.get(shift) }
   }
 
-  claim @save_problem == if @unsaved.is_empty() { none } else { old @save_problem }
-  claim @can_save and @in_file.get(kept.shift) == kept
+  // A failure is shown for as long as any shift's record is waiting.
+  claim if old @saving.status is :failed(_) and not @saving.unsaved.is_empty() {
+    @saving.status == old @saving.status
+  } else {
+    @saving.status is :working
+  }
 
-  @can_save = true
-  @in_file.put(kept)
-  @unsaved.remove(saved)
-  if @unsaved.is_empty() { @save_problem = none }
+  @saving.note_saved(kept)
 }
 
-pub fn App.note_save_failed(edit self, problem: Str) { @save_problem = problem }
+pub fn App.note_save_failed(edit self, problem: Str) {
+  claim @saving.status is :failed(shown) and shown == problem
+
+  @saving.note_failed(problem)
+}
 
 // The first move starts the clock, and any move ends a pause.
 pub fn App.steer(edit self, command: Command) {
@@ -280,7 +273,7 @@ fn App.tick(edit self) {
   if edit @rival is some(rival) { rival.tick() }
   if @attempt.is_over() { @phase = :over }
   if @has_set_record() {
-    @unsaved.put(@attempt)
+    @saving.add(@attempt)
     if @to_beat.get(@attempt.shift) is some(beaten) {
       proof medals.a_record_keeps_the_medal(beaten, @attempt)
     }

@@ -22,7 +22,7 @@ test "each shift races its own ghost, and no other" {
   expect game.rival is none
   game.choose(:night)
   routes.follow(edit game, [(0, :jump)])
-  expect game.rival?.run == gold and game.unsaved.is_empty()
+  expect game.rival?.run == gold and game.saving.unsaved.is_empty()
   game.choose(:countdown)
   expect game.rival is none
 }
@@ -35,10 +35,10 @@ test "a save's failure is shown until every shift's record is saved" {
   }
 
   game.note_save_failed("the disk is full")
-  game.note_saved(:night, routes.gold_run(:night))
-  expect game.save_problem is not none and game.unsaved.get(:day) == routes.gold_run(:day)
-  game.note_saved(:day, routes.gold_run(:day))
-  expect game.save_problem is none and game.unsaved.is_empty()
+  game.note_saved(routes.gold_run(:night))
+  expect game.saving.status is :failed(_) and game.saving.unsaved.get(:day) == routes.gold_run(:day)
+  game.note_saved(routes.gold_run(:day))
+  expect game.saving.status is :working and game.saving.unsaved.is_empty()
 }
 
 test "going back from a record keeps it, and only a better ending takes its place" {
@@ -49,18 +49,19 @@ test "going back from a record keeps it, and only a better ending takes its plac
   first = routes.played(:day, route)
   var game = routes.new_game(each(none, some(routes.one_key_run())))
   routes.follow(edit game, route)
-  if each(true, false) { game.note_saved(:day, first) }
-  waiting = game.unsaved
+  if each(true, false) { game.note_saved(first) }
+  waiting = game.saving.unsaved
 
   game.go_back()
   expect game.phase == :paused and game.best(:day) == first and game.medal(:day) == :gold
-  expect game.unsaved == waiting and game.rival?.run == game.attempt
+  expect game.saving.unsaved == waiting and game.rival?.run == game.attempt
 
   game.toggle_pause()
   routes.follow(edit game, [(910, :down), (940 + late_by, :right)])
   expect game.attempt.is_complete() and game.attempt.now == first.now + late_by
   expect game.best(:day) == if is_better { game.attempt } else { first }
-  expect game.unsaved.get(:day) == if is_better { some(game.attempt) } else { waiting.get(:day) }
+  expect game.saving.unsaved.get(:day)
+    == if is_better { some(game.attempt) } else { waiting.get(:day) }
 }
 
 type Action = steer(Command) | wait(u8) | toggle_pause | go_back
@@ -128,7 +129,7 @@ test "each shift keeps its best run and its medal, and that run waits to be save
       }
     }
 
-    expect Shift.all.all(shift => game.best(shift) == game.unsaved.get(shift))
+    expect Shift.all.all(shift => game.best(shift) == game.saving.unsaved.get(shift))
   }
 
   for shift in Shift.all {

@@ -98,7 +98,8 @@ test "a porter who can't jump out of the vault is told so, and his run counts if
   screen.follow([])
   expect screen.bottom_line()
     .starts_with("Time's up, with 2 of 5 keys. Bronze takes all 5. A new best!")
-  expect screen.game.unsaved.get(:day)?.deliveries.map(delivery => (delivery.room, delivery.tick))
+  expect screen.game.saving.unsaved.get(:day)?.deliveries
+      .map(delivery => (delivery.room, delivery.tick))
     == [(:balcony, 197), (:vault, 240)]
 }
 

@@ -155,7 +155,7 @@ test "a run that's knocked out at a door, or ends stuck in the vault, is saved w
   routes.follow(edit game, script)
   _ = save_if_best(
     "ghost.json",
-    game.unsaved.get(:day) else panic("a first run with a key is a record"),
+    game.saving.unsaved.get(:day) else panic("a first run with a key is a record"),
   )
   expect load("ghost.json").get(:day) == game.attempt
   expect game.attempt.deliveries.map(delivery => delivery.tick) == keys

@@ -29,7 +29,7 @@ test "B takes back a missed leap, and the run goes on to gold" {
   expect screen.bottom_line() == "Room 1: {hints.hint(:day, :mouse_hole)}"
   screen.follow(routes.for_gold(:day))
   expect screen.bottom_line() == "Every key in 31.57 s: gold. A new best! R races its ghost."
-  expect screen.game.unsaved.get(:day) == routes.gold_run(:day)
+  expect screen.game.saving.unsaved.get(:day) == routes.gold_run(:day)
 }
 
 test "B drops a move that was made at the tick that it goes back to, and keeps one just before" {

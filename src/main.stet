@@ -37,13 +37,13 @@ const save_interval = 500ms
 // Play goes on after a failure, and the save is tried again.
 fn save_records(path: Path, edit game: App) {
   for shift in Shift.all {
-    record = game.unsaved.get(shift) else continue
+    record = game.saving.unsaved.get(shift) else continue
     kept = ghost_file.save_if_best(path, record) catch e {
       game.note_save_failed("{e}")
       continue
     }
 
-    game.note_saved(shift, kept)
+    game.note_saved(kept)
   }
 }
 
@@ -83,7 +83,7 @@ fn main() -> u8 {
   }
 
   save_records(path, edit game)
-  if game.save_problem is some(problem) {
+  if game.saving.status is :failed(problem) {
     return io.report(1, "corridor: your best run wasn't saved: {system.unquoted_line(problem)}")
   }
 

@@ -521,7 +521,7 @@ fn check_verdicts(steps: [Step]) {
   run_as_written()
   var game = routes.new_game()
   for step in steps + [:save] {
-    was_waiting = game.unsaved.get(game.attempt.shift) is not none
+    was_waiting = game.saving.unsaved.get(game.attempt.shift) is not none
     match step {
       :play(shift, finish) => {
         game.choose(shift)
@@ -534,7 +534,7 @@ fn check_verdicts(steps: [Step]) {
       :failed_save => save_records("gone/ghost.json", edit game)
     }
 
-    if game.phase is not :over or game.save_problem is not none { continue }
+    if game.phase is not :over or game.saving.status is :failed(_) { continue }
     line = words.message(game)
     in_file = ghost_file.load("ghost.json").get(game.attempt.shift)
     is_beaten = in_file is some(best) and ranking.beats(best.deliveries, game.attempt.deliveries)
@@ -544,7 +544,7 @@ fn check_verdicts(steps: [Step]) {
     if step is :save and was_waiting and game.has_set_record() { expect says_beaten == is_beaten }
   }
 
-  expect game.save_problem is none and game.unsaved.is_empty()
+  expect game.saving.status is :working and game.saving.unsaved.is_empty()
 }
 
 test "each Finish ends as its name says" {

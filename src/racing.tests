@@ -20,7 +20,7 @@ test "a better run becomes the ghost, and a worse one doesn't" {
   screen.follow([])
   expect screen.text.contains("Time's up, with 1 of 5")
   expect screen.text.contains("A new best!") == is_beaten
-  expect (screen.game.unsaved.get(:day) is not none) == is_beaten
+  expect (screen.game.saving.unsaved.get(:day) is not none) == is_beaten
 
   screen.play("r", 0)
   expect screen.game.best(:day) == if is_beaten { routes.one_key_run() } else { best }
@@ -31,7 +31,7 @@ test "a run that's abandoned doesn't become the ghost" {
   var screen = Screen()
   screen.deliver_first_key()
   screen.play("r", 0)
-  expect screen.game.best(:day) is none and screen.game.unsaved.get(:day) is none
+  expect screen.game.best(:day) is none and screen.game.saving.unsaved.get(:day) is none
 }
 
 test "a slower delivery is said to be behind the ghost" {
@@ -60,7 +60,7 @@ test "the longest verdicts fit beside another game's better run, and he races hi
   var screen = Screen()
   screen.follow(routes.delayed(routes.for_gold(:day), late_by))
   ours = screen.game.attempt
-  screen.game.note_saved(:day, routes.gold_run(:day))
+  screen.game.note_saved(routes.gold_run(:day))
   screen.render()
   expect screen.bottom_line() == "{verdict} Another game saved a better run"
 

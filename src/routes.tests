@@ -82,7 +82,7 @@ pub fn back_to_lobby(edit attempt: Run) {
 pub fn game_with(bests: [Run], shift: Shift) -> App {
   var records = Records()
   for best in bests { records.put(best) }
-  App(records, shift)
+  App(records, shift, can_save: true)
 }
 
 // The same, with at most one ghost.

@@ -61,29 +61,30 @@ pub fn message(game: App) -> Text {
   }
 
   // A record that a save has found to be beaten isn't called a new best.
-  claim if game.has_set_record() and game.save_problem is none {
-    is_beaten = game.in_file.get(game.attempt.shift) is some(kept)
+  claim if game.has_set_record() and game.saving.status is not :failed(_) {
+    is_beaten = game.saving.in_file.get(game.attempt.shift) is some(kept)
       and ranking.beats(kept.deliveries, game.attempt.deliveries)
     result.ends_with(
       if is_beaten { "Another game saved a better run" } else { "A new best! R races its ghost." }
     )
   }
 
-  if game.phase is not :running and game.save_problem is some(problem) {
-    return "Your best run isn't saved: {problem}"
+  match (game.phase, game.saving.status) {
+    (:running, _) => advice(game)
+    (_, :failed(problem)) => "Your best run isn't saved: {problem}"
+    (:ready, :unwritable) => "Records can't be saved to the ghost file. Move to start."
+    (:ready, :working) => "The corridor shrinks you. The cellar and the duct don't. Move to start."
+    (:paused, _) => "Paused. Move to go on."
+    (:over, _) => "{verdict(game)} {last_words(game)}"
   }
+}
 
-  match game.phase {
-    :ready if not game.can_save => "Records can't be saved to the ghost file. Move to start."
-    :ready => "The corridor shrinks you. The cellar and the duct don't. Move to start."
-    :paused => "Paused. Move to go on."
-    // After the longest verdict, there's no room for a period.
-    :over if game.has_set_record() and game.is_outdone() =>
-      "{verdict(game)} Another game saved a better run"
-    :over if game.has_set_record() => "{verdict(game)} A new best! R races its ghost."
-    :over => "{verdict(game)} R tries again."
-    :running => advice(game)
-  }
+fn last_words(game: App) -> Str {
+  if not game.has_set_record() { return "R tries again." }
+
+  // After the longest verdict, there's no room for a period.
+  if game.saving.has_found_better(game.attempt) { return "Another game saved a better run" }
+  "A new best! R races its ghost."
 }
 
 // With what follows it on the line, this only just fits in 80 columns.

@@ -185,7 +185,8 @@ test "a porter who's too tall for room 5 and too small to get out is told so, an
   var game = routes.new_game(shift: :fussy_guests)
   routes.follow(edit game, routes.too_tall_for_room_5)
   expect game.attempt.porter.body.height == 1800 and game.medal(:fussy_guests) is none
-  expect game.unsaved.get(:fussy_guests)?.deliveries == [run.Delivery { room: :balcony, tick: 42 }]
+  expect game.saving.unsaved.get(:fussy_guests)?.deliveries
+    == [run.Delivery { room: :balcony, tick: 42 }]
 }
 
 test "a porter whom room 5 will take isn't told that he's stuck on his way to it" {
