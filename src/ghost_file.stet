@@ -95,26 +95,28 @@ pub fn save_if_best(path: Path, attempt: Run) -> Run {
 
   var kept = copy attempt
   io.update(path, contents => {
-    (text, best) = better_of(contents, attempt)
-    kept = best
-    text
+    outcome = better_of(contents, attempt)
+    kept = outcome.kept
+    outcome.text
   })
 
   kept
 }
 
-// Returns what the file should hold, and the shift's best run in it. It fails if what's there now
-// isn't a ghost.
-fn better_of(contents: [u8]?, attempt: Run) -> (List<u8>, Run) {
+// What the file should hold after a save, and the shift's best run in it.
+data Outcome { text: List<u8>, kept: Run }
+
+// It fails if what's there now isn't a ghost.
+fn better_of(contents: [u8]?, attempt: Run) -> Outcome {
   proved require attempt.deliveries.size > 0
 
   claim if succeeds {
     before = decode(contents)
     held = before.best(attempt.shift)
     if contents is some(text) and held is some(best) and not ranking.is_record(attempt, held) {
-      result.0 == text and result.1 == best
+      result.text == text and result.kept == best
     } else {
-      json.spells(result.0, with_ghost(before, attempt)) and result.1 == attempt
+      json.spells(result.text, with_ghost(before, attempt)) and result.kept == attempt
     }
   }
 
@@ -122,10 +124,10 @@ fn better_of(contents: [u8]?, attempt: Run) -> (List<u8>, Run) {
   if contents is some(text)
       and saved.best(attempt.shift) is some(best)
       and not ranking.is_record(attempt, best) {
-    return (copy text, best)
+    return Outcome { text, kept: best }
   }
 
-  (json.encode(with_ghost(saved, attempt)).into_bytes(), attempt)
+  Outcome { text: json.encode(with_ghost(saved, attempt)).into_bytes(), kept: attempt }
 }
 
 fn with_ghost(saved: Saved, attempt: Run) -> Saved {
