@@ -93,14 +93,7 @@ pub spec fn is_allowed(so_far: Run, room: Room, height: Int) -> Bool {
 pub fn Run.refusal(self, room: Room) -> Refusal? {
   claim (result is none) == is_allowed(self, room, @porter.body.height)
 
-  match @shift {
-    :day | :night => none
-    :countdown => {
-      next = try Room.all.last_where(each => not @has_delivered(each))
-      if next.number() > room.number() { :out_of_turn(next) } else { none }
-    }
-    :fussy_guests => shifts.complaint(room, @porter.body.height)
-  }
+  @shift.refusal(room, @porter.body.height, each => @has_delivered(each))
 }
 
 // Returns the floors as the porter will find them in the next tick.

@@ -20,8 +20,20 @@ pub fn numbered(number: Number) -> Shift { Shift.all[number - 1] }
 // Why a door won't take its key. The heights are in millimeters.
 pub type Refusal = out_of_turn(next: Room) | too_tall(most: Int) | too_short(least: Int)
 
+// Each shift's rule. `height` is his full height, and `has_key` says which rooms have their keys.
+pub fn Shift.refusal(self, room: Room, height: Height, has_key: fn(Room) -> Bool) -> Refusal? {
+  match self {
+    :day | :night => none
+    :countdown => {
+      next = try Room.all.last_where(each => not has_key(each))
+      if next.number() > room.number() { :out_of_turn(next) } else { none }
+    }
+    :fussy_guests => complaint(room, height)
+  }
+}
+
 // What a fussy guest has against a porter of this height.
-pub fn complaint(room: Room, height: Height) -> Refusal? {
+fn complaint(room: Room, height: Height) -> Refusal? {
   match room {
     :mouse_hole if height > 150 => :too_tall(150)
     :top_shelf if height < 800 => :too_short(800)

@@ -166,7 +166,8 @@ test "a fussy guest says what height he wants, for as long as the porter stands 
 
 test "rooms 1 and 2 say what they want too" {
   (room, tall) = each((Room.mouse_hole, 151), (:top_shelf, 799))
-  reason = shifts.complaint(room, tall) else panic("the guest should refuse him")
+  reason =
+    Shift.fussy_guests.refusal(room, tall, _ => false) else panic("the guest should refuse him")
   expect excuse(room, reason)
     == if room is :mouse_hole {
       "Too tall! Room 1's guest wants 15 cm or less."
