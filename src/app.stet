@@ -21,6 +21,12 @@ pub type Phase = ready | running | paused | over
 
 type News { event: Event, until: Int }
 
+const news_ticks = 2 * run.ticks_per_second
+
+// Being blocked is reported at every tick, so that news can be brief, and go once he's moving
+// again.
+const blocked_news_ticks = 3
+
 pub type App {
   pub readonly phase: Phase = :ready,
   pub readonly attempt: Run,
@@ -282,9 +288,10 @@ fn App.tick(edit self) {
   if news is some(event) { @announce(event) }
 }
 
-// Being blocked is reported at every tick, so that news can go as soon as he's moving again.
+// Of the old news and the new, the one that would last longer is shown, or the new one in a tie. So
+// "No room that way" doesn't hide other news, except for that news's last three ticks.
 fn App.announce(edit self, event: Event) {
-  ticks = if event is :mishap(:blocked) { 3 } else { 2 * run.ticks_per_second }
+  ticks = if event is :mishap(:blocked) { blocked_news_ticks } else { news_ticks }
   until = @attempt.now + ticks
   if @news is some(shown) and shown.until > until { return }
   @news = News { event, until }

@@ -161,11 +161,12 @@ fn advice(game: App) -> Text {
     return knockout(game, fell_at: game.attempt.now - ticks)
   }
 
-  must_restart = game.attempt.porter.is_stuck()
+  // He can't leave the vault, and has no key to deliver there.
+  is_stranded = game.attempt.porter.is_stuck()
     and (game.attempt.has_delivered(:vault) or game.attempt.refusal(:vault) is not none)
   match game.recent_event() {
     some(:delivered(room)) => "Room {room.number()} has its key! {room_report(game, room)}."
-    _ if must_restart => stuck_message
+    _ if is_stranded => stuck_message
     some(:refused(room, reason)) => excuse(room, reason)
     some(:mishap(mishap)) => explain(mishap, game.attempt.porter.body)
     none => {

@@ -149,8 +149,8 @@ fn lines_of(shift: Shift, script: Script, from: Int, until: Int) -> List<(Int, T
 }
 
 test "a door that's out of turn says which room is next, until two seconds after he leaves it" {
-  // He's past the door after tick 165, and then up against the wall. As with a broken shelf, that
-  // takes over for the last three ticks of the news.
+  // He's past the door after tick 165, and then up against the wall. `App.announce` lets that take
+  // the last three ticks.
   lines = lines_of(:countdown, routes.for_one_key, 161, 300)
   expect lines.size == 2 and lines[0] == (161, "Not yet! Room 5 is next.")
   expect lines[1].0 == 165 + 60 - 3 and lines[1].1.starts_with("No room that way")
