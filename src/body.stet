@@ -136,7 +136,7 @@ fn Body.is_way_clear(self, dx: Step) -> Bool {
 }
 
 // Steps sideways if he'd fit there at the size that he'd have there, and returns whether he did.
-pub fn Body.step(edit self, dx: Step) -> Bool {
+fn Body.step(edit self, dx: Step) -> Bool {
   claim result == would_fit_at(old self, old @x + dx)
   claim if result { @x == old @x + dx and @y == old @y } else { self == old self }
   claim follows_perspective(old self, self)
@@ -268,15 +268,8 @@ proof fn rounding_keeps_ratio(micrometers: Int, distance: Int, here: Int, there:
   prove 1000 * height_here * distance <= micrometers * here
 }
 
-// Growth can stop him, but it can't trap him.
-pub fn can_take_a_step_back(start: Body, dx: Step) -> Bool {
-  claim result
-
-  var body = copy start
-  not body.step(dx) or (body.step(-dx) and body.x == start.x and body.height == start.height)
-}
-
-// However far he gets, he can walk all the way back, and is then as tall as he was.
+// Growth can stop him, but it can't trap him. However far he gets, he can walk all the way back,
+// and is then as tall as he was.
 pub fn can_walk_back(start: Body, dx: Int) -> Bool {
   claim result
 
