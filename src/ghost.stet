@@ -73,6 +73,8 @@ pub fn ghost_repeats_the_run(shift: Shift, steps: [Command?], script: [Move]) ->
 
 // Returns the finished run that these moves lead to.
 pub fn replay(shift: Shift, moves: [Move]) -> Run {
+  claim result.shift == shift
+
   var ghost = Ghost(shift, moves)
   while not ghost.run.is_over() { ghost.tick() }
   ghost.run

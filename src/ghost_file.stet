@@ -93,6 +93,9 @@ pub fn save_if_best(path: Path, attempt: Run) -> Run {
   // The ghost of an unfinished run would play on, and might not end as the run did.
   proved require attempt.is_over() and attempt.deliveries.size > 0
 
+  // The game goes by this to tell which shift's record no longer waits.
+  claim if succeeds { result.shift == attempt.shift }
+
   var kept = copy attempt
   io.update(path, contents => {
     outcome = better_of(contents, attempt)
