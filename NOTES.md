@@ -23,18 +23,19 @@ These are the ones that neither SPEC.md nor README.md gives.
 ### The porter
 - Larger porters run faster and jump higher. The smaller he is, the harder a draft pushes him, and the vent lifts him only under about 42 cm.
 - Squeezing takes him down to three fifths of his height, and of his speed while he's on his feet. It doesn't make him narrower, so a hatch judges him by his width.
-- He can pass through a shelf or the boards from below or from the side. A floor that gives way breaks his fall even at its edge, and so does a ladder that he grabs.
+- He can pass through a shelf or the boards from below or from the side.
+- A fall is measured from the highest that he has been since a floor or a ladder last held him. A floor that gives way breaks it even at its edge.
 - The vault has no ladder, and a porter under 2.22 m can't jump out of it. The clock runs on, and the run counts if he waits for its end.
 - A door takes its key even if he's knocked out there. A guest judges his height to the millimeter, but the top line rounds down, so 15.5 cm shows as 15 cm and is too tall for room 1.
 
-### The clock
+### The clock and B
 - The clock stops while the game is suspended. A frame that takes over a fifth of a second counts as only that, so a stall doesn't use up the minute.
-- The line of keys names B once the clock has started. If B goes back from a record, the run that goes on has to beat that record, and any run is saved without its dropped moves.
+- B does nothing before the clock starts, and the line of keys names it only after that. It clears the news, and drops a move that was made at the very tick that it goes back to. If B goes back from a record, the run that goes on has to beat that record, and any run is saved without its dropped moves.
 
 ### The screen
-- In a run, the bottom line has the first of these that applies: a knockout, with the room, the time and the lead over the ghost if that fall delivered a key; news of a key; that he's stuck in the vault; other news; a hint.
+- In a run, the bottom line has the first of these that applies: a knockout, with the room, the time and the lead over the ghost if that fall delivered a key; news of a key; that he's stuck in the vault; other news; the hint for the first room that's still waiting.
 - He's told that he's stuck, that B goes back and that R starts again, once a late jump from the cellar's edge can't save him, and room 5 has its key or would refuse him.
-- A door's refusal shows while he stands there and for two seconds more, unless there's newer news. "No room that way" goes as soon as he's moving again, and interrupts other news only for its last three ticks.
+- News shows for two seconds, unless there's newer news, and a door's refusal for as long as he stands there too. "No room that way" goes as soon as he's moving again, and interrupts other news only for its last three ticks.
 - The hints go in the shift's own order, on the bottom line and the map: 1 to 5 on Day, 3, 1, 2, 4, 5 on Night, 5 to 1 on Countdown, and 4, 2, 3, 1, 5 on Fussy guests.
 - An arrow shows at a ladder that ↑ or ↓ would take him to, but not once he has taken it or while he's knocked out.
 - Each waiting room has a label, as does the ghost once the clock has started, and he has one on the map. One whose place is out of sight is at the screen's edge, and points to it.

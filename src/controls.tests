@@ -37,6 +37,19 @@ fn Screen.in_phase(phase: app.Phase) -> Screen {
   screen
 }
 
+test "the first key in README.md is delivered as it says, however long he waits at the trolley" {
+  var screen = Screen()
+  screen.play("\x1b[C", 0)
+  screen.follow([], until: each(30, 31, 300))
+  expect screen.bottom_line().starts_with("No room that way.")
+  screen.play(" ", 0)
+  screen.follow([], until: screen.game.attempt.now + 5 * run.ticks_per_second)
+  expect screen.bottom_line().starts_with("Room 1 has its key!")
+  screen.play("\x1b[D", 0)
+  screen.follow([], until: screen.game.attempt.now + 2 * run.ticks_per_second)
+  expect screen.bottom_line() == "Room 2: {hints.hint(:day, :top_shelf)}"
+}
+
 test "a whole round can be played on the arrow keys" {
   set_time_limit(120s)
   planned = routes.every_key()
